@@ -1,0 +1,52 @@
+// When a clothes peg lets go. Loads and strengths are in newtons.
+
+pub type Strength = F64 where 0.0 < it <= F64.max_value(), "must be more than 0"
+pub type OverloadSteps = Int where it >= 1
+
+pub type Peg {
+  pub readonly strength: Strength,
+  // How many overloaded steps in a row make it let go.
+  pub readonly overload_steps: OverloadSteps,
+  // How many of the latest steps were overloaded.
+  streak: Int = 0,
+  // The load at each step for which it held, including the one at which it let go.
+  pub readonly loads: ProofOnly<List<F64>> = proof_only([]),
+}
+  claim 0 <= @streak <= @overload_steps and @streak <= @loads.size
+  claim every at in @loads.size - @streak..@loads.size { @loads[at] > @strength }
+  claim @streak == @loads.size or not @loads[@loads.size - @streak - 1] > @strength
+
+// True if each of the last `steps` loads was more than `strength`.
+pub spec fn ends_overloaded(loads: [F64], strength: F64, steps: Int) -> Bool {
+  0 <= steps <= loads.size and every at in loads.size - steps..loads.size { loads[at] > strength }
+}
+
+pub fn Peg.new(strength: Strength, overload_steps: OverloadSteps) -> Peg {
+  claim result.is_holding() and result.loads.size == 0
+  claim identical(result.strength, strength) and result.overload_steps == overload_steps
+
+  Peg { strength, overload_steps }
+}
+
+pub fn Peg.is_holding(self) -> Bool {
+  // A peg is open exactly when its load has exceeded its strength for the set number of steps.
+  claim result == not ends_overloaded(@loads, @strength, @overload_steps)
+
+  @streak < @overload_steps
+}
+
+// Puts a load on the peg for one step.
+pub fn Peg.bear(edit self, load: F64) {
+  claim if (old self).is_holding() { identical(@loads, old @loads + [load]) }
+  claim identical(@strength, old @strength) and @overload_steps == old @overload_steps
+
+  // A peg never reattaches.
+  claim if not (old self).is_holding() { identical(self, old self) }
+
+  // A load that it's strong enough for never opens it, whatever came before.
+  claim if (old self).is_holding() and load <= @strength { @is_holding() }
+
+  if not @is_holding() { return }
+  @streak = if load > @strength { @streak + 1 } else { 0 }
+  @loads = proof_only(@loads + [load])
+}
