@@ -1,0 +1,15 @@
+// The garden is measured in meters. x runs to the right along the line, y up from the ground, and
+// z away from the viewer.
+import vectors
+
+pub type Vector = vectors.Vec3<F64>
+
+pub inline fn vector(x: F64, y: F64, z: F64) -> Vector { vectors.vec3(x, y, z) }
+
+// Rises smoothly from 0 to 1 as `t` does, and is level outside that range.
+pub fn ease(t: F64) -> F64 {
+  part = t.clamp(0.0, 1.0)
+  part * part * (3.0 - 2.0 * part)
+}
+
+expect ease(-1.0) == 0.0 and ease(0.5) == 0.5 and ease(7.0) == 1.0
