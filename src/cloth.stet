@@ -12,15 +12,17 @@ const air_density = 1.2
 const face_drag = 1.3
 const skin_drag = 0.06
 
-// The share of a link's error that one tick corrects. Woven cloth hardly stretches along its
-// threads, but it skews easily, and bends more easily still.
-const thread_stiffness = 1.0
-const skew_stiffness = 0.02
-const bend_stiffness = 0.02
+// Woven cloth hardly stretches along its threads, but it skews easily, and bends more easily still.
+// Each kind of link is given by how fast a tug travels along it, in meters a second, so that a
+// coarse mesh is no stiffer than a fine one.
+const thread_speed = F64.infinity()
+const skew_speed = 15.0
+const bend_speed = 8.0
 
 // A node's velocity is the way that it came in the last tick.
 pub data Node { position: Vector, previous: Vector }
 
+// Stiffness is the share of the link's error that one tick corrects.
 data Link { from: Size, to: Size, length: F64, stiffness: F64 }
 
 // The air at one node. A grip is the share of the difference in speed that one tick takes away.
@@ -38,8 +40,9 @@ pub fn Cut.node_count(self) -> Int { (@columns + 1) * (@rows + 1) }
 pub fn Cut.index(self, column: Int, row: Int) -> Int { row * (@columns + 1) + column }
 
 // Links each node to the one that's `across` columns and `down` rows from it.
-fn Cut.links(self, across: Int, down: Int, stiffness: F64) -> List<Link> {
+fn Cut.links(self, across: Int, down: Int, speed: F64) -> List<Link> {
   length = (F64(across) * @width / F64(@columns)).hypot(F64(down) * @height / F64(@rows))
+  stiffness = min(2.0 * (speed * tick_seconds / length).powi(2), 1.0)
   var links = List<Link>()
 
   // Two passes, so that no link follows one that shares a node with it. That's faster, and it
@@ -63,17 +66,17 @@ pub type Cloth { pub readonly cut: Cut, pub nodes: List<Node>, links: List<Link>
 // Makes cloth at rest. `place` gives the position of a point, from how far across and down the
 // cloth it is, each from 0 to 1.
 pub fn Cloth.new(cut: Cut, place: fn(F64, F64) -> Vector) -> Cloth {
-  var nodes = List<Node>()
-  for row in 0..=cut.rows {
-    for column in 0..=cut.columns {
-      position = place(F64(column) / F64(cut.columns), F64(row) / F64(cut.rows))
-      nodes.push(Node { position, previous: position })
-    }
-  }
+  claim result.nodes.size == cut.node_count()
 
-  var links = cut.links(2, 0, bend_stiffness) + cut.links(0, 2, bend_stiffness)
-  links += cut.links(1, 1, skew_stiffness) + cut.links(-1, 1, skew_stiffness)
-  links += cut.links(1, 0, thread_stiffness) + cut.links(0, 1, thread_stiffness)
+  nodes = List.filled_by(cut.node_count(), at => {
+    (column, row) = (at % (cut.columns + 1), at / (cut.columns + 1))
+    position = place(F64(column) / F64(cut.columns), F64(row) / F64(cut.rows))
+    Node { position, previous: position }
+  })
+
+  var links = cut.links(2, 0, bend_speed) + cut.links(0, 2, bend_speed)
+  links += cut.links(1, 1, skew_speed) + cut.links(-1, 1, skew_speed)
+  links += cut.links(1, 0, thread_speed) + cut.links(0, 1, thread_speed)
   Cloth { cut, nodes, links }
 }
 

@@ -1,0 +1,159 @@
+// A sheet: cloth that's held by its pegs and stopped by the ground. A peg's load is just the force
+// that it takes to keep its node on the line, so when one lets go the cloth passes its share on.
+import math { pi }
+import ./cloth { Cloth, Cut, Node, ticks_per_second }
+import ./line { Line }
+import ./peg { OverloadSteps, Peg, Strength }
+import ./space { Vector, vector }
+import ./wind { Wind }
+
+// The wind is sampled and the pegs are judged once a step.
+pub const steps_per_second = 600
+const ticks_per_step = ticks_per_second / steps_per_second
+
+// A sheet takes up this share of its width on the line, which leaves it some slack to billow.
+pub const gather = 0.95
+
+const ground_friction = 0.6
+
+// A peg, with the node that it grips and its place on the line.
+pub data Fastening { peg: Peg, node: Size, x: F64, load: F64 = 0.0 }
+
+pub type Sheet {
+  pub readonly line: Line,
+  pub readonly cloth: Cloth,
+  pub readonly fastenings: List<Fastening>,
+}
+  claim are_apart(@fastenings, @cloth.nodes.size)
+  claim is_above_ground(@cloth.nodes)
+  claim is_pegged(@cloth.nodes, @fastenings, @line)
+
+// Each peg grips a node of its own.
+spec fn are_apart(fastenings: [Fastening], node_count: Int) -> Bool {
+  every at, fastening in fastenings {
+    fastening.node < node_count
+      and every earlier in 0..at { fastenings[earlier].node < fastening.node }
+  }
+}
+
+// No cloth is below the ground.
+spec fn is_above_ground(nodes: [Node]) -> Bool {
+  every node in nodes { not node.position.y < 0.0 }
+}
+
+// Wherever a peg holds, the cloth is exactly on the line.
+spec fn is_pegged(nodes: [Node], fastenings: [Fastening], line: Line) -> Bool {
+  every fastening in fastenings {
+    if fastening.peg.is_holding() {
+      fastening.node < nodes.size
+        and identical(nodes[fastening.node].position, line.point_at(fastening.x))
+    }
+  }
+}
+
+// Lifts the nodes that have sunk into the ground, which resists their sliding as hard as they
+// press.
+fn land(edit nodes: [Node]) {
+  claim is_above_ground(nodes)
+
+  for edit node in nodes {
+    if not node.position.y < 0.0 { continue }
+    slide = vector(node.position.x - node.previous.x, 0.0, node.position.z - node.previous.z)
+    grip = ground_friction * -node.position.y
+    node.position -= if slide.length() <= grip { slide } else { slide.scale(grip / slide.length()) }
+    node.position.y = 0.0
+  }
+}
+
+// Puts each pegged node back on the line, and adds how far it had strayed to its peg's total.
+fn hold(edit nodes: [Node], fastenings: [Fastening], line: Line, edit strayed: [Vector]) {
+  proved require are_apart(fastenings, nodes.size) and is_above_ground(nodes)
+
+  claim is_above_ground(nodes) and is_pegged(nodes, fastenings, line)
+
+  for at, fastening in fastenings {
+    if not fastening.peg.is_holding() { continue }
+    anchor = line.point_at(fastening.x)
+    strayed[at] += nodes[fastening.node].position - anchor
+    nodes[fastening.node].position = anchor
+  }
+}
+
+// Where cloth starts out: in one soft pleat between each pair of pegs, with any that's too long for
+// the line's height lying on the ground behind.
+fn drape(line: Line, left: F64, cut: Cut, gaps: Int, across: F64, down: F64) -> Vector {
+  top = line.point_at(left + gather * cut.width * across)
+  depth = 2.0 / pi * cut.width / F64(gaps) * (gather * (1.0 - gather)).sqrt()
+  pleat = depth * (pi * F64(gaps) * across).sin()
+  y = top.y - cut.height * down
+  vector(top.x, max(y, 0.0), pleat + max(-y, 0.0))
+}
+
+// The number of gaps between a sheet's pegs. A lone peg counts as the start of one.
+pub fn peg_gaps(peg_count: Int) -> Int { max(peg_count - 1, 1) }
+
+// Hangs cloth with its left corner at x = `left`. The pegs are evenly spaced from there to the
+// right corner, and each needs a column of nodes to grip.
+pub fn Sheet.hang(
+  line: Line,
+  left: F64,
+  cut: Cut,
+  strengths: [Strength],
+  overload_steps: OverloadSteps,
+) -> Sheet {
+  require cut.columns % peg_gaps(strengths.size) == 0
+
+  claim identical(result.line, line) and result.fastenings.size == strengths.size
+  claim every at, fastening in result.fastenings {
+    fastening.peg.is_holding()
+      and fastening.peg.overload_steps == overload_steps
+      and identical(fastening.peg.strength, strengths[at])
+  }
+
+  gaps = peg_gaps(strengths.size)
+  var cloth = Cloth(cut, (across, down) => drape(line, left, cut, gaps, across, down))
+  fastenings = List.filled_by(strengths.size, at => Fastening {
+    peg: Peg(strengths[at], overload_steps),
+    node: at * (cut.columns / gaps),
+    x: left + gather * cut.width * (F64(at) / F64(gaps)),
+  })
+
+  var strayed = List.filled(fastenings.size, vector(0.0, 0.0, 0.0))
+  land(edit cloth.nodes)
+  hold(edit cloth.nodes, fastenings, line, edit strayed)
+  Sheet { line, cloth, fastenings }
+}
+
+pub fn Sheet.step(edit self, wind: Wind) {
+  claim identical(@line, old @line) and @fastenings.size == old @fastenings.size
+  claim every at, now in @fastenings { is_one_step_on((old @fastenings)[at], now) }
+
+  drafts = @cloth.drafts(point => wind.at(point))
+  var strayed = List.filled(@fastenings.size, vector(0.0, 0.0, 0.0))
+  for _ in 0..ticks_per_step {
+    @cloth.tick(drafts)
+    land(edit @cloth.nodes)
+    hold(edit @cloth.nodes, @fastenings, @line, edit strayed)
+  }
+
+  for at, edit fastening in @fastenings {
+    fastening.load = @cloth.cut.force_to_shift(strayed[at]).length() / F64(ticks_per_step)
+    fastening.peg.bear(fastening.load)
+  }
+}
+
+// A peg stays in its place. If it was holding it has borne one more load, and if it had let go,
+// it's just as it was.
+pub spec fn is_one_step_on(before: Fastening, after: Fastening) -> Bool {
+  after.node == before.node
+    and identical(after.x, before.x)
+    and identical(after.peg.strength, before.peg.strength)
+    and after.peg.overload_steps == before.peg.overload_steps
+    and if before.peg.is_holding() {
+      identical(after.peg.loads, before.peg.loads + [after.load])
+    } else {
+      identical(after.peg, before.peg)
+    }
+}
+
+pub fn Sheet.pegs_left(self) -> Int { @fastenings.count(fastening => fastening.peg.is_holding()) }

@@ -1,0 +1,85 @@
+import ./wind { Forecast }
+
+const washing_line = Line { length: 3.0, height: 2.0 }
+const towel = Cut { width: 0.6, height: 0.6, mass: 0.1, columns: 4, rows: 4 }
+const towel_weight = 0.981
+const unbreakable = 1e9
+const calm = Forecast { breeze: 0.0 }
+
+fn hang(strengths: [Strength], cut: Cut = towel) -> Sheet {
+  Sheet.hang(washing_line, 1.5 - gather * cut.width / 2.0, cut, strengths, 30)
+}
+
+// Blows on the sheet, checking it at each step. Returns each peg's mean load in the last second.
+fn blow(edit sheet: Sheet, forecast: Forecast, seconds: Int) -> List<F64> {
+  var wind = Wind(forecast, 1), loads = List.filled(sheet.fastenings.size, 0.0)
+  for step in 0..seconds * steps_per_second {
+    wind.advance_to(F64(step) / F64(steps_per_second))
+    sheet.step(wind)
+    expect sheet.cloth.nodes.all(node => node.position.is_finite() and node.position.y >= 0.0)
+    for at, fastening in sheet.fastenings {
+      if fastening.peg.is_holding() {
+        expect sheet.cloth.nodes[fastening.node].position == washing_line.point_at(fastening.x)
+      }
+
+      if step >= (seconds - 1) * steps_per_second {
+        loads[at] += fastening.load / F64(steps_per_second)
+      }
+    }
+  }
+
+  loads
+}
+
+test "pegs are evenly spaced from corner to corner" {
+  expect hang([1.0]).fastenings.map(each => Int(each.node)) == [0]
+  expect hang([1.0, 1.0]).fastenings.map(each => Int(each.node)) == [0, 4]
+  expect hang([1.0, 1.0, 1.0]).fastenings.map(each => Int(each.node)) == [0, 2, 4]
+}
+
+test "in still air, a lone peg carries the sheet's weight" {
+  var sheet = hang([unbreakable])
+  expect blow(edit sheet, calm, 6)[0].is_near(towel_weight, 0.05 * towel_weight)
+}
+
+test "when a peg lets go, the others take its load" {
+  var whole = hang([unbreakable, unbreakable, unbreakable])
+  var torn = hang([unbreakable, 0.01, unbreakable])
+  (before, after) = (blow(edit whole, calm, 3), blow(edit torn, calm, 3))
+  expect torn.pegs_left() == 2 and after[1] == 0.0
+  expect after[0] > 1.3 * before[0] and after[2] > 1.3 * before[2]
+  expect after.sum() >= towel_weight
+}
+
+test "one weak peg can bring down others that would have held" {
+  var sound = hang([0.45, unbreakable, 0.45]), flawed = hang([0.45, 0.01, 0.45])
+  _ = blow(edit sound, calm, 2)
+  _ = blow(edit flawed, calm, 2)
+  expect sound.pegs_left() == 3 and flawed.pegs_left() == 0
+}
+
+test "wind blows a sheet out, and strains its pegs" {
+  var sheet = hang([unbreakable, unbreakable])
+  loads = blow(edit sheet, Forecast { breeze: 15.0, heading: 90.0 }, 2)
+  expect sheet.cloth.position(2, 4).z > 0.4
+  expect loads.sum() > 3.0 * towel_weight
+}
+
+test "a sheet that has lost its pegs comes to rest on the ground" {
+  var sheet = hang([0.01, 0.01])
+  _ = blow(edit sheet, calm, 4)
+  expect sheet.cloth.nodes.any(node => node.position.y == 0.0)
+  expect sheet.cloth.nodes.all(node => node.position.y < 0.2)
+}
+
+test "a sheet that's longer than the posts are high trails on the ground" {
+  var sheet = hang([unbreakable, unbreakable], Cut { ..towel, height: 3.0, rows: 10 })
+  _ = blow(edit sheet, calm, 1)
+  expect sheet.cloth.position(2, 10).y == 0.0
+}
+
+test "the lightest cloth keeps its size in the roughest wind" {
+  var sheet = hang([unbreakable, unbreakable], Cut { ..towel, mass: 0.36 * 0.02 })
+  _ = blow(edit sheet, Forecast { breeze: 50.0, turbulence: 1.0 }, 1)
+  expect (sheet.cloth.position(0, 4) - sheet.cloth.position(0, 0)).length() < 0.9
+}
