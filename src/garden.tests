@@ -1,0 +1,61 @@
+import ./scene { Centimeters, GramsPerSquareMeter }
+import ./wind { Forecast, Gust }
+
+fn plan(width_cm: Centimeters, peg_count: Int) -> SheetPlan {
+  SheetPlan { width_cm, height_cm: 20, pegs: List.filled(peg_count, 1000.0) }
+}
+
+test "sheets hang in order between the posts, pegged at both corners" (
+  first: Centimeters,
+  second: Centimeters,
+  extra_pegs: u8,
+) {
+  peg_count = 2 + Int(extra_pegs) % (first / 5)
+  garden = Garden(Scene { seconds: 1.0, sheets: [plan(first, peg_count), plan(second, 2)] })
+  var edges: List<F64> = [0.0]
+  for sheet in garden.sheets {
+    corners = [0, Int(sheet.cloth.cut.columns)]
+    expect sheet.fastenings[0].node == corners[0] and sheet.fastenings.last()?.node == corners[1]
+    for column in corners { edges.push(sheet.cloth.position(column, 0).x) }
+  }
+
+  edges.push(garden.line.length)
+  expect every at in 1..edges.size { edges[at - 1] < edges[at] }
+}
+
+test "a square meter weighs what the scene says" {
+  expect cut_for(SheetPlan { ..plan(200, 2), height_cm: 50, weight_gsm: 180.0 }).mass == 0.18
+}
+
+test "any wind leaves any small sheet finite, and above the ground" (
+  wind: Forecast,
+  weight_gsm: GramsPerSquareMeter,
+  seed: Int,
+) {
+  sheets: List<SheetPlan> = [SheetPlan { ..plan(10, 3), weight_gsm, pegs: [0.01, 0.1, 1.0] }]
+  var garden = Garden(Scene { seed, seconds: 1.0, line_height_cm: 10, wind, sheets })
+  garden.advance_to(60)
+  expect garden.sheets[0].cloth.nodes.all(
+    node => node.position.is_finite() and node.position.y >= 0.0
+  )
+}
+
+test "a gust frees the sheet with weak pegs, and leaves the other" {
+  wind = Forecast {
+    breeze: 0.0,
+    heading: 90.0,
+    gusts: [Gust { start: 0.5, seconds: 2.0, speed: 20.0, heading: none }],
+  }
+
+  var garden = Garden(Scene {
+    seconds: 2.0,
+    wind,
+    sheets: [plan(20, 2), SheetPlan { ..plan(20, 2), pegs: [0.2, 0.2] }],
+  })
+
+  garden.advance_to(300)
+  expect garden.sheets.map(sheet => sheet.pegs_left()) == [2, 2]
+  garden.advance_to(1200)
+  expect garden.sheets.map(sheet => sheet.pegs_left()) == [2, 0]
+  expect garden.sheets[1].cloth.nodes.all(node => node.position.z > 2.0)
+}

@@ -1,0 +1,56 @@
+// What the animator asks for, as she writes it in JSON.
+import colors
+import json { Json }
+import ./pattern { Stripe, Stripes, Weave }
+import ./peg { OverloadSteps, Strength }
+import ./sheet { peg_gaps, steps_per_second }
+import ./wind { Forecast }
+
+// The mesh is only tested on cloth of these sizes and weights.
+pub type Centimeters = Int where 10 <= it <= 1000
+pub type GramsPerSquareMeter = F64 where 20.0 <= it <= 2000.0, "must be 20 to 2000"
+
+pub type RunningTime = F64 where 0.0 <= it <= 86_400.0, "must be 0 to 86400"
+pub type FrameRate = Int where 1 <= it <= steps_per_second
+pub type Pegs = List<Strength> where it.size >= 1, "must have a peg"
+
+pub data SheetPlan {
+  width_cm: Centimeters,
+  height_cm: Centimeters,
+  weight_gsm: GramsPerSquareMeter = 140.0,
+  stripes: Stripes = [Stripe { color: colors.rgb(250, 248, 240), width_cm: 1 }],
+  weave: Weave = :vertical,
+  pegs: Pegs,
+} where peg_gaps(pegs.size) <= width_cm / 5, "has pegs less than 5 cm apart"
+
+pub type SheetPlans = List<SheetPlan> where it.size >= 1, "must have a sheet"
+
+pub data Scene {
+  seed: Int = 1,
+  seconds: RunningTime,
+  frames_per_second: FrameRate = 24,
+  overload_steps: OverloadSteps = 30,
+  line_height_cm: Centimeters = 210,
+  wind: Forecast = Forecast {},
+  sheets: SheetPlans,
+}
+
+pub Scene is Json
+
+pub fn parse(source: [u8]) -> Scene { json.decode_strict<Scene>(source) }
+
+// Frame 0 shows the start, and this one the end.
+pub fn Scene.last_frame(self) -> Int {
+  (@seconds * F64(@frames_per_second)).round().to_int() else panic("the running time has a range")
+}
+
+// How many steps have been taken when a frame is drawn.
+pub fn step_of_frame(frame: Size, rate: FrameRate) -> Int { frame * steps_per_second / rate }
+
+// The first frame that shows what happened at a step.
+pub fn frame_of_step(step: Size, rate: FrameRate) -> Int {
+  claim step_of_frame(result, rate) >= step
+  claim result == 0 or step_of_frame(result - 1, rate) < step
+
+  (step * rate).ceil_div(steps_per_second)
+}

@@ -1,0 +1,37 @@
+const smallest = `{"seconds": 2, "sheets": [{"width_cm": 20, "height_cm": 30, "pegs": [5, 6.5]}]}`
+
+fn complaint(source: Str) -> Text {
+  _ = parse(source) catch e { return "{e}" }
+  "accepted"
+}
+
+test "a scene needs only a running time and a sheet" {
+  scene = parse(smallest)
+  expect scene.last_frame() == 48 and scene.sheets[0].pegs[1] == 6.5
+}
+
+test "a mistake in a scene is named" {
+  (right, wrong, expected) = each(
+    (`6.5`, `0`, `"sheets[0].pegs[1]": must be more than 0`),
+    (`6.5`, `"NaN"`, `"sheets[0].pegs[1]": must be more than 0`),
+    (`5, 6.5`, "", `"sheets[0].pegs": must have a peg`),
+    (`6.5`, `1, 1, 1, 1, 1`, `"sheets[0]": has pegs less than 5 cm apart`),
+    (`20`, `9`, `"sheets[0].width_cm": must be 10 to 1000`),
+    (`"pegs"`, `"stripes": [], "pegs"`, `"sheets[0].stripes": must have a stripe`),
+    (`"pegs"`, `"stripes": [{"color": "#f008", "width_cm": 1}], "pegs"`, `must be opaque`),
+    (`"sheets"`, `"wind": {"breeze": 51}, "sheets"`, `"wind.breeze": must be 0 to 50`),
+    (`"sheets"`, `"sede": 1, "sheets"`, `sede`),
+    (`: 2,`, `: -2,`, `must be 0 to 86400`),
+  )
+
+  expect complaint(smallest.replace(right, wrong)).contains(expected)
+}
+
+test frame_of_step {
+  0, 24  => 0
+  1, 24  => 1
+  25, 24 => 1
+  26, 24 => 2
+  85, 7  => 1
+  86, 7  => 2
+}
