@@ -7,11 +7,15 @@ pub type Peg {
   pub readonly strength: Strength,
   // How many overloaded steps in a row make it let go.
   pub readonly overload_steps: OverloadSteps,
+  // How many steps it has held for. Once it has let go, this is the step at which it did.
+  pub readonly steps_held: Size = 0,
+  pub readonly peak_load: F64 = 0.0,
   // How many of the latest steps were overloaded.
   streak: Int = 0,
   // The load at each step for which it held, including the one at which it let go.
   pub readonly loads: ProofOnly<List<F64>> = proof_only([]),
 }
+  claim @steps_held == @loads.size
   claim 0 <= @streak <= @overload_steps and @streak <= @loads.size
   claim every at in @loads.size - @streak..@loads.size { @loads[at] > @strength }
   claim @streak == @loads.size or not @loads[@loads.size - @streak - 1] > @strength
@@ -48,5 +52,7 @@ pub fn Peg.bear(edit self, load: F64) {
 
   if not @is_holding() { return }
   @streak = if load > @strength { @streak + 1 } else { 0 }
+  @steps_held += 1
+  @peak_load = max(@peak_load, load)
   @loads = proof_only(@loads + [load])
 }

@@ -30,3 +30,9 @@ test "a peg stays open when the load has gone" {
   peg.bear(0.0)
   expect not peg.is_holding()
 }
+
+test "a peg remembers when it let go, and the most that it bore until then" {
+  var peg = Peg(10.0, 2)
+  for load in [1.0, 15.0, 11.0, 99.0] { peg.bear(load) }
+  expect peg.steps_held == 3 and peg.peak_load == 15.0
+}

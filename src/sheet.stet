@@ -1,7 +1,7 @@
 // A sheet: cloth that's held by its pegs and stopped by the ground. A peg's load is just the force
 // that it takes to keep its node on the line, so when one lets go the cloth passes its share on.
 import math { pi }
-import ./cloth { Cloth, Cut, Node, ticks_per_second }
+import ./cloth { Cloth, Cut, Draft, Node, ticks_per_second }
 import ./line { Line }
 import ./peg { OverloadSteps, Peg, Strength }
 import ./space { Vector, vector }
@@ -79,6 +79,50 @@ fn hold(edit nodes: [Node], fastenings: [Fastening], line: Line, edit strayed: [
   }
 }
 
+// Moves the cloth on, and returns how far in all each peg had to pull its node back.
+fn run_ticks(
+  edit cloth: Cloth,
+  drafts: [Draft],
+  fastenings: [Fastening],
+  line: Line,
+  ticks: Int,
+) -> List<Vector> {
+  proved require ticks >= 1 and are_apart(fastenings, cloth.nodes.size)
+
+  claim cloth.nodes.size == old cloth.nodes.size
+  claim is_above_ground(cloth.nodes) and is_pegged(cloth.nodes, fastenings, line)
+
+  var strayed = List.filled(fastenings.size, vector(0.0, 0.0, 0.0))
+  for done in 0..ticks {
+    invariant cloth.nodes.size == old cloth.nodes.size
+    invariant done == 0 or is_above_ground(cloth.nodes) and is_pegged(cloth.nodes, fastenings, line)
+
+    cloth.tick(drafts)
+    land(edit cloth.nodes)
+    hold(edit cloth.nodes, fastenings, line, edit strayed)
+  }
+
+  strayed
+}
+
+// Lets newly hung cloth ease into shape in still air, so that the run doesn't begin with a jolt
+// that could open a peg.
+fn settle(edit cloth: Cloth, fastenings: [Fastening], line: Line) {
+  proved require are_apart(fastenings, cloth.nodes.size)
+
+  claim cloth.nodes.size == old cloth.nodes.size
+  claim is_above_ground(cloth.nodes) and is_pegged(cloth.nodes, fastenings, line)
+
+  still_air = cloth.drafts(_ => vector(0.0, 0.0, 0.0))
+  for done in 0..12 {
+    invariant cloth.nodes.size == old cloth.nodes.size
+    invariant done == 0 or is_above_ground(cloth.nodes) and is_pegged(cloth.nodes, fastenings, line)
+
+    _ = run_ticks(edit cloth, still_air, fastenings, line, ticks_per_second / 30)
+    for edit node in cloth.nodes { node.previous = node.position }
+  }
+}
+
 // Where cloth starts out: in one soft pleat between each pair of pegs, with any that's too long for
 // the line's height lying on the ground behind.
 fn drape(line: Line, left: F64, cut: Cut, gaps: Int, across: F64, down: F64) -> Vector {
@@ -118,9 +162,7 @@ pub fn Sheet.hang(
     x: left + gather * cut.width * (F64(at) / F64(gaps)),
   })
 
-  var strayed = List.filled(fastenings.size, vector(0.0, 0.0, 0.0))
-  land(edit cloth.nodes)
-  hold(edit cloth.nodes, fastenings, line, edit strayed)
+  settle(edit cloth, fastenings, line)
   Sheet { line, cloth, fastenings }
 }
 
@@ -129,13 +171,7 @@ pub fn Sheet.step(edit self, wind: Wind) {
   claim every at, now in @fastenings { is_one_step_on((old @fastenings)[at], now) }
 
   drafts = @cloth.drafts(point => wind.at(point))
-  var strayed = List.filled(@fastenings.size, vector(0.0, 0.0, 0.0))
-  for _ in 0..ticks_per_step {
-    @cloth.tick(drafts)
-    land(edit @cloth.nodes)
-    hold(edit @cloth.nodes, @fastenings, @line, edit strayed)
-  }
-
+  strayed = run_ticks(edit @cloth, drafts, @fastenings, @line, ticks_per_step)
   for at, edit fastening in @fastenings {
     fastening.load = @cloth.cut.force_to_shift(strayed[at]).length() / F64(ticks_per_step)
     fastening.peg.bear(fastening.load)

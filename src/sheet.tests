@@ -42,6 +42,14 @@ test "in still air, a lone peg carries the sheet's weight" {
   expect blow(edit sheet, calm, 6)[0].is_near(towel_weight, 0.05 * towel_weight)
 }
 
+test "a newly hung sheet doesn't jolt its pegs" {
+  size = each(0.12, 0.6)
+  cut = Cut { ..towel, width: size, height: size, columns: each(4, 12), rows: 8 }
+  var sheet = hang(List.filled(each(2, 3), unbreakable), cut)
+  _ = blow(edit sheet, calm, 1)
+  expect sheet.fastenings.all(fastening => fastening.peg.peak_load < 1.5 * towel_weight)
+}
+
 test "when a peg lets go, the others take its load" {
   var whole = hang([unbreakable, unbreakable, unbreakable])
   var torn = hang([unbreakable, 0.01, unbreakable])

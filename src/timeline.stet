@@ -1,0 +1,61 @@
+// The timeline of the pegs that failed. Sheets and pegs are numbered from 1, from the left.
+import ./garden { seconds_at }
+import ./peg { Peg }
+import ./scene { FrameRate, frame_of_step }
+import ./sheet { Sheet }
+
+data Release { sheet_number: Int, peg_number: Int, peg: Peg }
+
+// Pegs that let go at the same step are listed from left to right.
+fn releases(sheets: [Sheet]) -> List<Release> {
+  claim every release in result { not release.peg.is_holding() }
+  claim every at in 1..result.size { result[at - 1].peg.steps_held <= result[at].peg.steps_held }
+
+  var found = List<Release>()
+  for sheet_at, sheet in sheets {
+    for peg_at, fastening in sheet.fastenings {
+      if fastening.peg.is_holding() { continue }
+      found.push(Release { sheet_number: sheet_at + 1, peg_number: peg_at + 1, peg: fastening.peg })
+    }
+  }
+
+  found.sorted_by(release => release.peg.steps_held)
+}
+
+// One row for each peg that failed. Every cell is a number, so none needs quotes.
+pub fn csv(sheets: [Sheet], rate: FrameRate) -> Text {
+  var text = "seconds,step,frame,sheet,peg,strength_n,peak_load_n,pegs_left\n"
+  var pegs_left = sheets.map(sheet => Int(sheet.fastenings.size))
+  for release in releases(sheets) {
+    (peg, step) = (release.peg, release.peg.steps_held)
+    pegs_left[release.sheet_number - 1] -= 1
+    text.add("{seconds_at(step).to_fixed(3)},{step},{frame_of_step(step, rate)},")
+    text.add("{release.sheet_number},{release.peg_number},")
+    text.add("{peg.strength},{peg.peak_load.to_fixed(2)},{pegs_left[release.sheet_number - 1]}\n")
+  }
+
+  text
+}
+
+// What became of every peg, with the loads that an animator needs in order to choose strengths.
+pub fn summary(sheets: [Sheet], rate: FrameRate) -> Text {
+  var text = ""
+  for sheet_at, sheet in sheets {
+    fate = if sheet.pegs_left() == 0 { "tore free" } else { "stayed on the line" }
+    text.add("sheet {sheet_at + 1} {fate}\n")
+    for peg_at, fastening in sheet.fastenings {
+      peg = fastening.peg
+      text.add(
+        "  peg {peg_at + 1}: strength {peg.strength} N, peak load {peg.peak_load.to_fixed(2)} N, "
+      )
+      if peg.is_holding() {
+        text.add("held\n")
+      } else {
+        (seconds, frame) = (seconds_at(peg.steps_held), frame_of_step(peg.steps_held, rate))
+        text.add("let go at {seconds.to_fixed(3)} s (frame {frame})\n")
+      }
+    }
+  }
+
+  text
+}
