@@ -1,6 +1,7 @@
 // What the animator asks for, as she writes it in JSON.
 import colors
 import json { Json }
+import ./camera { View }
 import ./pattern { Stripe, Stripes, Weave }
 import ./peg { OverloadSteps, Strength }
 import ./sheet { peg_gaps, steps_per_second }
@@ -31,6 +32,7 @@ pub data Scene {
   frames_per_second: FrameRate = 24,
   overload_steps: OverloadSteps = 30,
   line_height_cm: Centimeters = 210,
+  camera: View = View {},
   wind: Forecast = Forecast {},
   sheets: SheetPlans,
 }
