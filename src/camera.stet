@@ -5,8 +5,8 @@ import ./space { Vector, vector }
 
 pub const picture_width = 1280.0
 pub const picture_height = 720.0
-pub const horizon = 440.0
-pub const focal_length = 1300.0
+pub const horizon = 480.0
+pub const focal_length = 1100.0
 
 // Nothing that's nearer than this many meters is drawn.
 const nearest = 0.05
@@ -29,9 +29,9 @@ pub fn Camera.new(view: View, line: Line) -> Camera {
   (right, ahead) = (vector(cos, 0.0, sin), vector(-sin, 0.0, cos))
   half = line.length / 2.0
   to_fit_width = half * cos.abs() * focal_length / (0.42 * picture_width)
-  to_fit_height = line.height * focal_length / (0.55 * picture_height)
+  to_fit_height = line.height * focal_length / (0.52 * picture_height)
   distance = (max(to_fit_width, to_fit_height) + half * sin.abs()) / view.zoom
-  Camera { eye: vector(half, 0.5 * line.height, 0.0) - ahead.scale(distance), right, ahead }
+  Camera { eye: vector(half, 0.42 * line.height, 0.0) - ahead.scale(distance), right, ahead }
 }
 
 // None if the point is behind the camera.

@@ -17,7 +17,7 @@ const skin_drag = 0.06
 // coarse mesh is no stiffer than a fine one.
 const thread_speed = F64.infinity()
 const skew_speed = 15.0
-const bend_speed = 8.0
+const bend_speed = 6.0
 
 // A node's velocity is the way that it came in the last tick.
 pub data Node { position: Vector, previous: Vector }

@@ -24,21 +24,45 @@ test "it prints what became of each peg, and saves the timeline" with scenarios 
   with_tool(() => {
     summary = """
       sheet 1 stayed on the line
-        peg 1: strength 50 N, peak load 0.05 N, held
-        peg 2: strength 50 N, peak load 0.07 N, held
+        peg 1: strength 50 N, peak load 0.04 N, held
+        peg 2: strength 50 N, peak load 0.04 N, held
       sheet 2 tore free
-        peg 1: strength 0.000001 N, peak load 0.01 N, let go at 0.100 s (frame 2)
+        peg 1: strength 0.000001 N, peak load 0.02 N, let go at 0.100 s (frame 2)
         peg 2: strength 0.000001 N, peak load 0.02 N, let go at 0.100 s (frame 2)
       """
 
     rows = """
       seconds,step,frame,sheet,peg,strength_n,peak_load_n,pegs_left
-      0.100,60,2,2,1,0.000001,0.01,1
+      0.100,60,2,2,1,0.000001,0.02,1
       0.100,60,2,2,2,0.000001,0.02,0
       """
 
     expect run_command("scene.json --out shot") == CommandResult { stdout: "{summary}\n" }
     expect read_file("shot/timeline.csv") == "{rows}\n"
+  })
+}
+
+test "it saves a frame for the start, the end and each moment between" with scenarios {
+  with_tool(() => {
+    _ = run_command("scene.json --out shot")
+    for frame in 0..=3 {
+      svg = read_file("shot/frame-000{frame}.svg") else ""
+      expect svg.starts_with("<svg xmlns=") and svg.ends_with("</svg>\n")
+    }
+
+    expect read_file("shot/frame-0004.svg") is none
+  })
+}
+
+expect frame_name(7, 9999) == "frame-0007.svg" and frame_name(7, 10_000) == "frame-00007.svg"
+
+test "the frame rate doesn't change the motion" with scenarios {
+  with_tool(() => {
+    write_file("smooth.json", sample.replace("second\": 12", "second\": 24"))
+    _ = run_command("scene.json --out rough")
+    _ = run_command("smooth.json --out smooth")
+    expect read_file("rough/frame-0003.svg") is some(svg)
+      and read_file("smooth/frame-0006.svg") == svg
   })
 }
 

@@ -18,7 +18,7 @@ pub type Pegs = List<Strength> where it.size >= 1, "must have a peg"
 pub data SheetPlan {
   width_cm: Centimeters,
   height_cm: Centimeters,
-  weight_gsm: GramsPerSquareMeter = 140.0,
+  weight_gsm: GramsPerSquareMeter = 300.0,
   stripes: Stripes = [Stripe { color: colors.rgb(250, 248, 240), width_cm: 1 }],
   weave: Weave = :vertical,
   pegs: Pegs,

@@ -12,7 +12,7 @@ pub const steps_per_second = 600
 const ticks_per_step = ticks_per_second / steps_per_second
 
 // A sheet takes up this share of its width on the line, which leaves it some slack to billow.
-pub const gather = 0.95
+pub const gather = 0.9
 
 const ground_friction = 0.6
 

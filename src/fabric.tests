@@ -1,0 +1,36 @@
+import ./cloth { Cut }
+
+const cut = Cut { width: 0.9, height: 0.5, mass: 0.1, columns: 7, rows: 4 }
+const white = colors.rgb(255, 255, 255)
+
+type Across = Int where 0 <= it <= 90
+type Down = Int where 0 <= it <= 50
+
+// Where a point of the flat cloth goes when the cloth is turned, twisted and carried off.
+fn carried(x: F64, y: F64, turn: F64) -> Vector {
+  vector(5.0 + x * turn.cos() - y * turn.sin(), 3.0 + x * turn.sin() + y * turn.cos(), turn * x * y)
+}
+
+test "a patch goes wherever its bit of the cloth does" (
+  left: Across,
+  right: Across,
+  top: Down,
+  bottom: Down,
+  turn: i8,
+) {
+  cloth = Cloth(cut, (across, down) => carried(0.9 * across, 0.5 * down, F64(turn)))
+  points = place(cloth, Patch { left, right, top, bottom, color: white })
+  for at, (x, y) in [(left, top), (right, top), (right, bottom), (left, bottom)] {
+    expect (points[at] - carried(F64(x) / 100.0, F64(y) / 100.0, F64(turn))).length() < 1e-9
+  }
+}
+
+test "cloth is brightest facing the sun, and glows a little when it's lit from behind" {
+  edge_on = sun.cross(vector(0.0, 1.0, 0.0)).normalize_or_zero()
+  expect shade(white, sun).red() > shade(white, sun.scale(-1.0)).red() > shade(white, edge_on).red()
+}
+
+test "shading keeps a stripe's hue" {
+  lit = shade(colors.rgb(200, 0, 0), each(sun, sun.scale(-1.0)))
+  expect lit.red() > 100 and lit.green() == 0 and lit.blue() == 0
+}
