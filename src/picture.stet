@@ -8,6 +8,7 @@ import ./garden { Garden }
 import ./line { Line }
 import ./pattern { Patch }
 import ./scene { Scene }
+import ./scenery { Scenery }
 import ./sheet { Fastening }
 import ./space { vector }
 
@@ -16,11 +17,12 @@ const rope_color = colors.rgb(84, 76, 68)
 const peg_color = colors.rgb(206, 146, 72)
 
 // What stays the same from frame to frame.
-pub type Stage { camera: Camera, patterns: List<List<Patch>> }
+pub type Stage { camera: Camera, scenery: Scenery, patterns: List<List<Patch>> }
 
 pub fn Stage.new(scene: Scene, line: Line) -> Stage {
   Stage {
     camera: Camera(scene.camera, line),
+    scenery: Scenery(line),
     patterns: scene.sheets.map(
       plan => pattern.patches(plan.stripes, plan.weave, plan.width_cm, plan.height_cm)
     ),
@@ -50,17 +52,18 @@ fn draw_peg(edit canvas: Canvas, line: Line, fastening: Fastening) {
 
 pub fn Stage.frame(self, garden: Garden) -> Text {
   var canvas = Canvas(@camera)
+  @scenery.draw_grass(edit canvas, garden.wind)
   draw_line(edit canvas, garden.line)
   for at, sheet in garden.sheets {
     fabric.draw(edit canvas, sheet.cloth, @patterns[at])
     for fastening in sheet.fastenings { draw_peg(edit canvas, garden.line, fastening) }
   }
 
+  backdrop = @scenery.backdrop(garden.wind.drift.dot(@camera.right))
   (width, height) = (picture_width, picture_height)
   svg: Html = """
     <svg xmlns="http://www.w3.org/2000/svg" width="{width}" height="{height}" viewBox="0 0 {width} {height}">
-    <rect width="{width}" height="{height}" fill="#a9d1f0"/>
-    {canvas.finish()}</svg>
+    {backdrop}{canvas.finish()}</svg>
 
     """
 
