@@ -1,6 +1,8 @@
-// How a sheet looks: each patch of its pattern, laid on the mesh and lit by the sun.
+// How a sheet looks: each patch of its pattern, laid on the mesh and lit by the sun, and its
+// shadow.
 import colors { Color }
-import ./canvas { Canvas }
+import markup
+import ./canvas { Canvas, path_through }
 import ./cloth { Cloth }
 import ./garden { meters }
 import ./pattern { Patch }
@@ -69,4 +71,25 @@ pub fn draw(edit canvas: Canvas, cloth: Cloth, patches: [Patch]) {
     seen = if normal.dot(canvas.camera.eye - points[0]) < 0.0 { normal.scale(-1.0) } else { normal }
     canvas.fill(points, shade(patch.color, seen))
   }
+}
+
+fn shadow_of(point: Vector) -> Vector { point - sun.scale(point.y / sun.y) }
+
+// The cloth's shadow on the ground, in solid color. It's cast by blocks of four cells.
+pub fn shadow(canvas: Canvas, cloth: Cloth) -> Html {
+  var path = ""
+  for top in 0..cloth.cut.rows by 2 {
+    for left in 0..cloth.cut.columns by 2 {
+      (right, bottom) = (min(left + 2, cloth.cut.columns), min(top + 2, cloth.cut.rows))
+      block = [(left, top), (right, top), (right, bottom), (left, bottom)]
+      points = block.map(((column, row)) => shadow_of(cloth.position(column, row)))
+      var spots = canvas.outline(points) else continue
+
+      // All must wind the same way, or the two layers of a fold would cancel out.
+      if (points[2] - points[0]).cross(points[3] - points[1]).y < 0.0 { spots.reverse() }
+      path.add("{path_through(spots)}Z")
+    }
+  }
+
+  "<path d=\"{path}\"/>\n"
 }

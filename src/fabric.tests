@@ -34,3 +34,8 @@ test "shading keeps a stripe's hue" {
   lit = shade(colors.rgb(200, 0, 0), each(sun, sun.scale(-1.0)))
   expect lit.red() > 100 and lit.green() == 0 and lit.blue() == 0
 }
+
+test "a shadow falls on the ground, away from the sun" {
+  spot = shadow_of(vector(0.0, 2.0, 0.0))
+  expect spot.y.is_near(0.0, 1e-9) and spot.x > 0.0 and spot.z > 0.0
+}

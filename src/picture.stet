@@ -1,16 +1,18 @@
 // One frame of the animation, as an SVG file.
 import colors
 import markup
+import math { pi }
 import ./camera { Camera, picture_height, picture_width }
 import ./canvas { Canvas }
+import ./cloth { gravity }
 import ./fabric
-import ./garden { Garden }
+import ./garden { Garden, seconds_at }
 import ./line { Line }
 import ./pattern { Patch }
 import ./scene { Scene }
 import ./scenery { Scenery }
 import ./sheet { Fastening }
-import ./space { vector }
+import ./space { Vector, vector }
 
 const post_color = colors.rgb(122, 90, 62)
 const rope_color = colors.rgb(84, 76, 68)
@@ -44,10 +46,26 @@ fn draw_line(edit canvas: Canvas, line: Line) {
   }
 }
 
-fn draw_peg(edit canvas: Canvas, line: Line, fastening: Fastening) {
-  if not fastening.peg.is_holding() { return }
-  (center, arm) = (line.point_at(fastening.x), vector(0.0, 0.04, 0.0))
-  canvas.rod(center - arm, center + arm, 0.022, peg_color, lead: 0.08)
+// A peg that has let go springs up and toward the viewer, and tumbles to the grass. That's only for
+// show. Returns its middle, and the angle that it has turned from upright.
+fn sprung_peg(anchor: Vector, seconds: F64) -> (Vector, F64) {
+  launch = vector(0.5, 2.5, -0.8)
+  landing = (launch.y + (launch.y * launch.y + 2.0 * gravity * anchor.y).sqrt()) / gravity
+  time = min(seconds, landing)
+  middle = anchor + launch.scale(time) - vector(0.0, 0.5 * gravity * time * time, 0.0)
+  (middle, 4.5 * pi * time / landing)
+}
+
+fn draw_peg(edit canvas: Canvas, garden: Garden, fastening: Fastening) {
+  anchor = garden.line.point_at(fastening.x)
+  (middle, angle) = if fastening.peg.is_holding() {
+    (anchor, 0.0)
+  } else {
+    sprung_peg(anchor, seconds_at(garden.steps_taken - fastening.peg.steps_held))
+  }
+
+  arm = vector(angle.sin(), angle.cos(), 0.0).scale(0.04)
+  canvas.rod(middle - arm, middle + arm, 0.024, peg_color, lead: 0.08)
 }
 
 pub fn Stage.frame(self, garden: Garden) -> Text {
@@ -56,14 +74,17 @@ pub fn Stage.frame(self, garden: Garden) -> Text {
   draw_line(edit canvas, garden.line)
   for at, sheet in garden.sheets {
     fabric.draw(edit canvas, sheet.cloth, @patterns[at])
-    for fastening in sheet.fastenings { draw_peg(edit canvas, garden.line, fastening) }
+    for fastening in sheet.fastenings { draw_peg(edit canvas, garden, fastening) }
   }
 
+  shadows = garden.sheets.map(sheet => fabric.shadow(canvas, sheet.cloth))
   backdrop = @scenery.backdrop(garden.wind.drift.dot(@camera.right))
   (width, height) = (picture_width, picture_height)
   svg: Html = """
     <svg xmlns="http://www.w3.org/2000/svg" width="{width}" height="{height}" viewBox="0 0 {width} {height}">
-    {backdrop}{canvas.finish()}</svg>
+    {backdrop}<g fill="#173d2b" opacity="0.3">
+    {shadows}</g>
+    {canvas.finish()}</svg>
 
     """
 

@@ -44,3 +44,11 @@ test "a pegged corner is drawn on the line" {
   svg = frame_at(each(0, 100, 300))
   expect svg.lines().any(row => row.contains(corner) and patch_colors(row).size == 1)
 }
+
+test "a sprung peg leaves from the line, and ends up lying on the grass" {
+  anchor = vector(1.0, 2.0, 0.0)
+  expect sprung_peg(anchor, 0.0) == (anchor, 0.0)
+  expect sprung_peg(anchor, 0.2).0.y > anchor.y
+  (middle, angle) = sprung_peg(anchor, 60.0)
+  expect middle.y.is_near(0.0, 1e-9) and angle.cos().is_near(0.0, 1e-9)
+}
