@@ -1,20 +1,20 @@
 {
-  "seed": 7,
+  "seed": 5,
   "seconds": 9,
   "overload_steps": 30,
-  "camera": {"angle": -12},
+  "camera": {"angle": -10},
   "wind": {
     "breeze": 1.8,
-    "heading": 35,
-    "turbulence": 0.45,
+    "heading": 40,
+    "turbulence": 0.3,
     "gusts": [
-      {"start": 1, "seconds": 1.6, "speed": 4.5},
-      {"start": 3.4, "seconds": 6.5, "speed": 5.5, "heading": 45, "rise": 22}
+      {"start": 0.8, "seconds": 2, "speed": 3.5},
+      {"start": 3.2, "seconds": 5.2, "speed": 5.5, "heading": 45, "rise": 32}
     ]
   },
   "sheets": [
     {
-      "width_cm": 160, "height_cm": 140, "weight_gsm": 180, "pegs": [5, 4.5, 3.1],
+      "width_cm": 160, "height_cm": 140, "weight_gsm": 110, "pegs": [2.8, 2.3, 3.6],
       "weave": "check",
       "stripes": [{"color": "#d8322f", "width_cm": 12}, {"color": "#fffaf2", "width_cm": 12}]
     },
@@ -30,6 +30,6 @@
         {"color": "#1e8f86", "width_cm": 4}, {"color": "#fffaf2", "width_cm": 4}
       ]
     },
-    {"width_cm": 100, "height_cm": 110, "pegs": [40, 40, 40]}
+    {"width_cm": 100, "height_cm": 110, "weight_gsm": 400, "pegs": [40, 40, 40]}
   ]
 }

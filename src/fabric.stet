@@ -9,14 +9,14 @@ import ./pattern { Patch }
 import ./space { Vector, vector }
 
 // The direction of the sun, which is high on the viewer's left.
-pub const sun = vector(-0.66, 0.48, -0.58)
+pub const sun = vector(-0.6, 0.6, -0.53)
 
 // Linear red, green and blue. Shade is lit by the blue sky.
-const sunlight = vector(0.7, 0.64, 0.5)
-const skylight = vector(0.45, 0.5, 0.62)
+const sunlight = vector(0.6, 0.54, 0.4)
+const skylight = vector(0.52, 0.56, 0.66)
 
 // The share of the sun that glows through from the far side.
-const translucency = 0.55
+const translucency = 0.65
 
 // Blends a value at the four nodes around a point of the flat cloth.
 fn interpolate(cloth: Cloth, x_cm: Int, y_cm: Int, at_node: fn(Int, Int) -> Vector) -> Vector {
@@ -61,7 +61,7 @@ fn expose(channel: u8, light: F64) -> u8 {
 fn shade(dye: Color, normal: Vector) -> Color {
   to_sun = normal.dot(sun)
   direct = if to_sun > 0.0 { to_sun } else { -translucency * to_sun }
-  light = sunlight.scale(direct) + skylight.scale(1.0 + 0.25 * normal.y)
+  light = sunlight.scale(direct) + skylight.scale(1.0 + 0.12 * normal.y)
   colors.rgb(expose(dye.red(), light.x), expose(dye.green(), light.y), expose(dye.blue(), light.z))
 }
 
@@ -73,7 +73,7 @@ pub fn draw(edit canvas: Canvas, cloth: Cloth, patches: [Patch]) {
   }
 }
 
-fn shadow_of(point: Vector) -> Vector { point - sun.scale(point.y / sun.y) }
+pub fn shadow_of(point: Vector) -> Vector { point - sun.scale(point.y / sun.y) }
 
 // The cloth's shadow on the ground, in solid color. It's cast by blocks of four cells.
 pub fn shadow(canvas: Canvas, cloth: Cloth) -> Html {

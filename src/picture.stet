@@ -3,7 +3,7 @@ import colors
 import markup
 import math { pi }
 import ./camera { Camera, picture_height, picture_width }
-import ./canvas { Canvas }
+import ./canvas { Canvas, path_through }
 import ./cloth { gravity }
 import ./fabric
 import ./garden { Garden, seconds_at }
@@ -46,6 +46,13 @@ fn draw_line(edit canvas: Canvas, line: Line) {
   }
 }
 
+fn post_shadow(canvas: Canvas, line: Line, x: F64) -> Html {
+  (foot, top) = (vector(x, 0.0, 0.0), fabric.shadow_of(line.point_at(x)))
+  side = vector(0.04, 0.0, -0.04)
+  spots = canvas.outline([foot - side, foot + side, top + side, top - side]) else return ""
+  "<path d=\"{path_through(spots)}Z\"/>\n"
+}
+
 // A peg that has let go springs up and toward the viewer, and tumbles to the grass. That's only for
 // show. Returns its middle, and the angle that it has turned from upright.
 fn sprung_peg(anchor: Vector, seconds: F64) -> (Vector, F64) {
@@ -77,7 +84,8 @@ pub fn Stage.frame(self, garden: Garden) -> Text {
     for fastening in sheet.fastenings { draw_peg(edit canvas, garden, fastening) }
   }
 
-  shadows = garden.sheets.map(sheet => fabric.shadow(canvas, sheet.cloth))
+  var shadows = garden.sheets.map(sheet => fabric.shadow(canvas, sheet.cloth))
+  for x in [0.0, garden.line.length] { shadows.push(post_shadow(canvas, garden.line, x)) }
   backdrop = @scenery.backdrop(garden.wind.drift.dot(@camera.right))
   (width, height) = (picture_width, picture_height)
   svg: Html = """
