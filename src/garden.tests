@@ -59,3 +59,13 @@ test "a gust frees the sheet with weak pegs, and leaves the other" {
   expect garden.sheets.map(sheet => sheet.pegs_left()) == [2, 0]
   expect garden.sheets[1].cloth.nodes.all(node => node.position.z > 2.0)
 }
+
+test "a full-size sheet doesn't stretch like rubber in a hurricane" {
+  light = SheetPlan { width_cm: 200, height_cm: 200, weight_gsm: 20.0, pegs: [1e9, 1e9] }
+  wind = Forecast { breeze: 50.0, heading: 10.0, turbulence: 1.0 }
+  var garden = Garden(Scene { seconds: 1.0, wind, sheets: [light] })
+  garden.advance_to(120)
+  cloth = garden.sheets[0].cloth
+  expect (cloth.position(0, 40) - cloth.position(0, 0)).length() < 2.3
+  expect (cloth.position(20, 0) - cloth.position(0, 0)).length() < 1.15
+}

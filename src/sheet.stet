@@ -1,5 +1,5 @@
 // A sheet: cloth that's held by its pegs and stopped by the ground. A peg's load is just the force
-// that it takes to keep its node on the line, so when one lets go the cloth passes its share on.
+// that it takes to hold the cloth back, so when one lets go the cloth passes its share on.
 import math { pi }
 import ./cloth { Cloth, Cut, Draft, Node, ticks_per_second }
 import ./line { Line }
@@ -15,6 +15,9 @@ const ticks_per_step = ticks_per_second / steps_per_second
 pub const gather = 0.9
 
 const ground_friction = 0.6
+
+// No node gets further from its nearest peg than this times their distance on the flat cloth.
+const greatest_stretch = 1.1
 
 // A peg, with the node that it grips and its place on the line.
 pub data Fastening { peg: Peg, node: Size, x: F64, load: F64 = 0.0 }
@@ -79,7 +82,46 @@ fn hold(edit nodes: [Node], fastenings: [Fastening], line: Line, edit strayed: [
   }
 }
 
-// Moves the cloth on, and returns how far in all each peg had to pull its node back.
+// For each column of nodes, the nearest peg that still holds.
+fn nearest_pegs(cut: Cut, fastenings: [Fastening]) -> List<Int?> {
+  holding =
+    List.filled_by(fastenings.size, at => Int(at)).filter(at => fastenings[at].peg.is_holding())
+  List.filled_by(
+    cut.columns + 1,
+    column => holding.min_by(at => (fastenings[at].node - column).abs()),
+  )
+}
+
+// In a gale the links alone give too much. This draws back any node that's out of a peg's reach,
+// and adds the pull to that peg's total.
+fn tether(
+  edit cloth: Cloth,
+  fastenings: [Fastening],
+  line: Line,
+  nearest: [Int?],
+  edit strayed: [Vector],
+) {
+  claim cloth.nodes.size == old cloth.nodes.size
+
+  cut = cloth.cut
+  for column, peg_at in nearest {
+    at = peg_at else continue
+    anchor = line.point_at(fastenings[at].x)
+    across = F64(column - fastenings[at].node) * cut.width / F64(cut.columns)
+    for row in 0..=cut.rows {
+      down = F64(row) * cut.height / F64(cut.rows)
+      reach_squared = greatest_stretch * greatest_stretch * (across * across + down * down)
+      edit node = cloth.nodes[cut.index(column, row)]
+      span = node.position - anchor
+      if not span.length_squared() > reach_squared { continue }
+      excess = span.scale(1.0 - (reach_squared / span.length_squared()).sqrt())
+      node.position -= excess
+      strayed[at] += excess
+    }
+  }
+}
+
+// Moves the cloth on, and returns how far in all each peg had to pull the cloth back.
 fn run_ticks(
   edit cloth: Cloth,
   drafts: [Draft],
@@ -93,11 +135,13 @@ fn run_ticks(
   claim is_above_ground(cloth.nodes) and is_pegged(cloth.nodes, fastenings, line)
 
   var strayed = List.filled(fastenings.size, vector(0.0, 0.0, 0.0))
+  nearest = nearest_pegs(cloth.cut, fastenings)
   for done in 0..ticks {
     invariant cloth.nodes.size == old cloth.nodes.size
     invariant done == 0 or is_above_ground(cloth.nodes) and is_pegged(cloth.nodes, fastenings, line)
 
     cloth.tick(drafts)
+    tether(edit cloth, fastenings, line, nearest, edit strayed)
     land(edit cloth.nodes)
     hold(edit cloth.nodes, fastenings, line, edit strayed)
   }

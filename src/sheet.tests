@@ -91,3 +91,18 @@ test "the lightest cloth keeps its size in the roughest wind" {
   _ = blow(edit sheet, Forecast { breeze: 50.0, turbulence: 1.0 }, 1)
   expect (sheet.cloth.position(0, 4) - sheet.cloth.position(0, 0)).length() < 0.9
 }
+
+test "a lone peg feels all that the air and gravity do to the sheet, even at full stretch" {
+  cut = Cut { ..towel, mass: 0.36 * 0.02, columns: 12, rows: 12 }
+  var cloth = hang([unbreakable], cut).cloth
+  for edit node in cloth.nodes {
+    node.position.y -= 0.3
+    node.previous = node.position
+  }
+
+  // In one tick from rest, the sheet's motion and the peg's pull add up to a free fall.
+  drafts = cloth.drafts(_ => vector(0.0, 0.0, 0.0))
+  var total = run_ticks(edit cloth, drafts, hang([unbreakable], cut).fastenings, washing_line, 1)[0]
+  for node in cloth.nodes { total += node.position - node.previous }
+  expect (cut.force_to_shift(total) - vector(0.0, -9.81 * cut.mass, 0.0)).length() < 1e-6
+}
