@@ -62,9 +62,10 @@ spec fn covers(found: [Strip], dyed: [Color], end: Int) -> Bool {
   }
 }
 
-// Patches are small enough to shade smoothly. A very large sheet is seen from further off.
+// Patches are small enough to shade smoothly. That's 4 cm, but a very small sheet may be seen from
+// close by, and a very large one is seen from further off.
 fn strips_along(stripes: Stripes, length: Size) -> List<Strip> {
-  strips(threads(stripes, length), max(4, length.ceil_div(60)))
+  strips(threads(stripes, length), max(min(4, length.ceil_div(20)), length.ceil_div(60)))
 }
 
 fn blend(a: Color, b: Color) -> Color {

@@ -1,4 +1,4 @@
-type Length = Int where 1 <= it <= 30
+type Length = Int where 1 <= it <= 70
 type Narrow = Int where 1 <= it <= 12
 type Sample = List<(Narrow, u8)> where 1 <= it.size <= 4
 
@@ -42,5 +42,5 @@ test "each square centimeter is in one patch, of its stripe's color" (
 test "a stripe may be wider than the sheet" {
   red = colors.rgb(255, 0, 0)
   found = patches([Stripe { color: red, width_cm: Int.max_value() }], :check, 8, 4)
-  expect found.size == 2 and found.all(patch => patch.color == red)
+  expect found.size == 32 and found.all(patch => patch.color == red)
 }

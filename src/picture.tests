@@ -31,9 +31,9 @@ fn patch_colors(svg: Str) -> List<colors.Color> {
 
 test "every frame has the same patches of red and blue" {
   found = patch_colors(frame_at(each(0, 100, 300)))
-  expect found.size == 12
-  expect found.count(color => color.red() > 0 and color.blue() == 0) == 3
-  expect found.count(color => color.blue() > 0 and color.red() == 0) == 9
+  expect found.size == 16 * 12
+  expect found.count(color => color.red() > 0 and color.blue() == 0) == 4 * 12
+  expect found.count(color => color.blue() > 0 and color.red() == 0) == 12 * 12
 }
 
 test "a pegged corner is drawn on the line" {
