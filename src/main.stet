@@ -4,6 +4,7 @@ import system
 import ./garden { Garden }
 import ./picture { Stage }
 import ./scene { Scene, step_of_frame }
+import ./shot
 import ./timeline
 
 // Blows wind at sheets on a washing line, and prints what became of each peg.
@@ -20,27 +21,21 @@ fn read_scene(options: Options) -> Scene {
   Scene { ..written, seed: options.seed else written.seed }
 }
 
-// Every name in a run is as long as the last, so that they sort in order.
-fn frame_name(frame: Int, last_frame: Int) -> Text {
-  "frame-{frame.zero_pad(max(4, "{last_frame}".size))}.svg"
-}
-
 fn film(plan: Scene, edit garden: Garden, folder: Path) {
-  io.make_folders(folder)
   stage = Stage(plan, garden.line)
   for frame in 0..=plan.last_frame() {
     garden.advance_to(step_of_frame(frame, plan.frames_per_second))
-    name = frame_name(frame, plan.last_frame())
-    io.save("{folder}/{name}", stage.frame(garden), durable: false)
+    shot.save_frame(folder, frame, plan.last_frame(), stage.frame(garden))
   }
 
-  io.save("{folder}/timeline.csv", timeline.csv(garden.sheets, plan.frames_per_second))
+  shot.save_timeline(folder, timeline.csv(garden.sheets, plan.frames_per_second))
 }
 
-fn animate(plan: Scene, out: Path?) {
+fn animate(plan: Scene, options: Options) {
   var garden = Garden(plan)
-  if out is some(folder) {
-    film(plan, edit garden, folder)
+  if options.out is some(folder) {
+    shot.prepare(folder.path(), options.scene.path())
+    film(plan, edit garden, folder.path())
   } else {
     garden.advance_to(step_of_frame(plan.last_frame(), plan.frames_per_second))
   }
@@ -55,6 +50,6 @@ fn report(exit_code: u8, message: Str) -> u8 {
 fn main() -> u8 {
   options = cli.read<Options>("laundry") catch e { return cli.report(e) }
   plan = read_scene(options) catch e { return report(2, "{e}") }
-  animate(plan, options.out?.path()) catch e { return report(1, "{e}") }
+  animate(plan, options) catch e { return report(1, "{e}") }
   0
 }

@@ -54,7 +54,25 @@ test "it saves a frame for the start, the end and each moment between" with scen
   })
 }
 
-expect frame_name(7, 9999) == "frame-0007.svg" and frame_name(7, 10_000) == "frame-00007.svg"
+test "a run replaces a longer one's frames, and leaves other files alone" with scenarios {
+  with_tool(() => {
+    _ = run_command("scene.json --out shot")
+    write_file("shot/frame-best.svg", "mine")
+    write_file("still.json", sample.replace("0.25", "0"))
+    expect run_command("still.json --out shot").exit_code == 0
+    expect read_file("shot/frame-0000.svg") is not none and read_file("shot/frame-0001.svg") is none
+    expect read_file("shot/timeline.csv")?.count("\n") == 1
+    expect read_file("shot/frame-best.svg") == "mine"
+  })
+}
+
+test "the output never replaces the scene" with scenarios {
+  with_tool(() => {
+    write_file("timeline.csv", sample)
+    expect run_command("timeline.csv --out .").exit_code == 1
+    expect read_file("timeline.csv") == sample
+  })
+}
 
 test "the frame rate doesn't change the motion" with scenarios {
   with_tool(() => {
