@@ -15,3 +15,21 @@
 5. The stripes stay where they were woven, however the cloth moves.
 6. No cloth sinks below the ground.
 7. The same scene and seed give the same frames, and a timeline that agrees with them.
+
+## Other rules that a user would notice
+- Cloth collides only with the ground. It passes through itself, other sheets, the posts and the line.
+- The line sags by a twentieth of its height, and doesn't sway.
+- A sheet takes up 90% of its width on the line, with 30 cm between sheets. One that's longer than
+  the line is high trails on the ground.
+- A lone peg holds the left corner, and its sheet swings down as the run begins.
+- Sheets start at rest, and the breeze is already blowing. No load counts before the first step.
+- A gust builds for the first quarter of its time, and dies away in the last. It takes the place of
+  the breeze, and gusts that overlap are averaged. They can be listed in any order.
+- The wind is weaker near the ground, which drags on cloth that slides over it.
+- The running time is rounded to a whole frame, and both the start and the end get a frame.
+- The camera doesn't move, so a sheet can fly out of the picture.
+- A failed peg is drawn springing off the line, which has no effect on the cloth.
+- A field that the scene doesn't have is an error. The ranges of sizes, weights and speeds are
+  those for which the mesh is tested.
+- A run removes `timeline.csv` and files named like `frame-0123.svg` from its folder, and no others.
+  It refuses if the scene is one of them. The timeline is saved last, so an unfinished run has none.
