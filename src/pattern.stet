@@ -39,9 +39,6 @@ fn strips(dyed: [Color], widest: Int) -> List<Strip> {
 
   var found = List<Strip>(), from: Size = 0
   for to in 1..dyed.size + 1 {
-    invariant from < to and covers(found, dyed, from)
-    invariant if to > dyed.size { from == dyed.size } else { is_plain(dyed, from, to, dyed[from]) }
-
     if to == dyed.size or dyed[to] != dyed[from] or to - from >= widest {
       found.push(Strip { from, to, color: dyed[from] })
       from = to

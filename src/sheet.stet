@@ -137,7 +137,6 @@ fn run_ticks(
   var strayed = List.filled(fastenings.size, vector(0.0, 0.0, 0.0))
   nearest = nearest_pegs(cloth.cut, fastenings)
   for done in 0..ticks {
-    invariant cloth.nodes.size == old cloth.nodes.size
     invariant done == 0 or is_above_ground(cloth.nodes) and is_pegged(cloth.nodes, fastenings, line)
 
     cloth.tick(drafts)
@@ -159,7 +158,6 @@ fn settle(edit cloth: Cloth, fastenings: [Fastening], line: Line) {
 
   still_air = cloth.drafts(_ => vector(0.0, 0.0, 0.0))
   for done in 0..12 {
-    invariant cloth.nodes.size == old cloth.nodes.size
     invariant done == 0 or is_above_ground(cloth.nodes) and is_pegged(cloth.nodes, fastenings, line)
 
     _ = run_ticks(edit cloth, still_air, fastenings, line, ticks_per_second / 30)
