@@ -14,12 +14,17 @@ pub fn meters(centimeters: Int) -> F64 { F64(centimeters) / 100.0 }
 fn cells_along(length_cm: Int) -> Int { length_cm.ceil_div(5).clamp(4, 40) }
 
 fn cut_for(plan: SheetPlan) -> Cut {
+  // There's a free column between any two pegs. Without one the slack couldn't fold, and it would
+  // push them apart like a rod.
+  claim result.columns >= 2 * (plan.pegs.size - 1)
+
+  gaps = peg_gaps(plan.pegs.size)
   (width, height) = (meters(plan.width_cm), meters(plan.height_cm))
   Cut {
     width,
     height,
     mass: width * height * plan.weight_gsm / 1000.0,
-    columns: cells_along(plan.width_cm).round_up(peg_gaps(plan.pegs.size)),
+    columns: max(cells_along(plan.width_cm), 2 * gaps).round_up(gaps),
     rows: cells_along(plan.height_cm),
   }
 }

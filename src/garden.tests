@@ -69,3 +69,36 @@ test "a full-size sheet doesn't stretch like rubber in a hurricane" {
   expect (cloth.position(0, 40) - cloth.position(0, 0)).length() < 2.3
   expect (cloth.position(20, 0) - cloth.position(0, 0)).length() < 1.15
 }
+
+const unbreakable = 1e9
+
+fn pegged(width_cm: Centimeters, height_cm: Centimeters, peg_count: Int) -> SheetPlan {
+  SheetPlan { width_cm, height_cm, pegs: List.filled(peg_count, unbreakable) }
+}
+
+// In newtons.
+fn weight(sheet: SheetPlan) -> F64 {
+  9.81 * sheet.weight_gsm * F64(sheet.width_cm * sheet.height_cm) / 1e7
+}
+
+fn in_still_air(sheets: List<SheetPlan>, line_height_cm: Centimeters = 210) -> Garden {
+  Garden(Scene { seconds: 1.0, line_height_cm, wind: Forecast { breeze: 0.0 }, sheets })
+}
+
+// The mean load on each of the first sheet's pegs, over the next `steps`.
+fn mean_loads(edit garden: Garden, steps: Int) -> List<F64> {
+  var loads = List.filled(garden.sheets[0].fastenings.size, 0.0)
+  for _ in 0..steps {
+    garden.advance_to(garden.steps_taken + 1)
+    for at, fastening in garden.sheets[0].fastenings { loads[at] += fastening.load / F64(steps) }
+  }
+
+  loads
+}
+
+// These once had a peg on every column of the mesh, and loads of 35 to 340 times their weight.
+test "close pegs carry the cloth, and don't push against each other" {
+  sheet = each(pegged(20, 190, 5), pegged(60, 60, 13), pegged(1000, 40, 41))
+  var garden = in_still_air([sheet])
+  expect 0.9 < mean_loads(edit garden, 150).sum() / weight(sheet) < 1.5
+}
