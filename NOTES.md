@@ -18,7 +18,7 @@
 
 ## Other rules that a user would notice
 - Cloth collides only with the ground. It passes through itself, other sheets, the posts and the line.
-- The line sags by a twentieth of its height, and doesn't sway.
+- The line sags by a twentieth of its height, or a tenth of its length if that's less. It doesn't sway.
 - A sheet takes up 90% of its width on the line, with 30 cm between sheets. One that's longer than
   the line is high trails on the ground.
 - A lone peg holds the left corner, and its sheet swings down as the run begins.

@@ -9,7 +9,7 @@ test "from any angle, both posts are in the picture" (
 ) {
   line = Line { length: F64(length) / 10.0, height: F64(height) / 100.0 }
   camera = Camera(View { angle }, line)
-  for x in [0.0, line.length] {
+  for x in [0.0, F64(line.length)] {
     for y in [0.0, F64(line.height)] {
       expect camera.project(vector(x, y, 0.0)) is some(spot)
         and 0.0 < spot.x < picture_width

@@ -102,3 +102,10 @@ test "close pegs carry the cloth, and don't push against each other" {
   var garden = in_still_air([sheet])
   expect 0.9 < mean_loads(edit garden, 150).sum() / weight(sheet) < 1.5
 }
+
+// These were once racked between their pegs, at 17 to 215 times their weight.
+test "a short, high line doesn't stretch the sheets on its slopes" {
+  (sheet, count) = each((pegged(20, 20, 2), 2), (pegged(50, 50, 3), 2), (pegged(100, 100, 6), 1))
+  var garden = in_still_air(List.filled(count, sheet), line_height_cm: 1000)
+  expect 0.9 < mean_loads(edit garden, 300).sum() / weight(sheet) < 1.5
+}

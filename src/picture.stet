@@ -32,7 +32,7 @@ pub fn Stage.new(scene: Scene, line: Line) -> Stage {
 }
 
 fn draw_line(edit canvas: Canvas, line: Line) {
-  for x in [0.0, line.length] {
+  for x in line.posts() {
     top = line.point_at(x) + vector(0.0, 0.1, 0.0)
     canvas.rod(vector(x, 0.0, 0.0), top, 0.07, post_color, lead: 0.0)
   }
@@ -85,7 +85,7 @@ pub fn Stage.frame(self, garden: Garden) -> Text {
   }
 
   var shadows = garden.sheets.map(sheet => fabric.shadow(canvas, sheet.cloth))
-  for x in [0.0, garden.line.length] { shadows.push(post_shadow(canvas, garden.line, x)) }
+  for x in garden.line.posts() { shadows.push(post_shadow(canvas, garden.line, x)) }
   backdrop = @scenery.backdrop(garden.wind.drift.dot(@camera.right))
   (width, height) = (picture_width, picture_height)
   svg: Html = """

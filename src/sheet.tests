@@ -37,6 +37,11 @@ test "pegs are evenly spaced from corner to corner" {
   expect hang([1.0, 1.0, 1.0]).fastenings.map(each => Int(each.node)) == [0, 2, 4]
 }
 
+test "there's slack between two pegs, even where the line is steepest" {
+  line = Line { length: each(0.69, 1.5, 5.0, 40.0), height: each(0.1, 2.1, 10.0) }
+  expect (line.point_at(gather * 0.05) - line.point_at(0.0)).length() < 0.05
+}
+
 test "in still air, a lone peg carries the sheet's weight" {
   var sheet = hang([unbreakable])
   expect blow(edit sheet, calm, 6)[0].is_near(towel_weight, 0.05 * towel_weight)
