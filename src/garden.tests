@@ -109,3 +109,58 @@ test "a short, high line doesn't stretch the sheets on its slopes" {
   var garden = in_still_air(List.filled(count, sheet), line_height_cm: 1000)
   expect 0.9 < mean_loads(edit garden, 300).sum() / weight(sheet) < 1.5
 }
+
+// They carry a little more than its weight, since the cloth also pulls them toward each other.
+test "in still air, the pegs of a full-size sheet carry its weight" {
+  sheet = each(
+    pegged(200, 150, 5),
+    SheetPlan { ..pegged(200, 150, 9), weight_gsm: 2000.0 },
+    SheetPlan { ..pegged(240, 60, 13), weight_gsm: 20.0 },
+    pegged(60, 190, 4),
+  )
+
+  var garden = in_still_air([sheet])
+  garden.advance_to(600)
+  expect 0.99 < mean_loads(edit garden, 600).sum() / weight(sheet) < 1.02
+}
+
+test "the ground takes the weight of the half of a sheet that lies on it" {
+  sheet = pegged(100, 400, 5)
+  var garden = in_still_air([sheet])
+  expect (mean_loads(edit garden, 600).sum() / weight(sheet)).is_near(0.5, 0.03)
+}
+
+// Shares are counted in gaps between pegs. Cloth beyond the last peg that holds hangs from it.
+test "each peg carries the cloth that's nearest to it, before and after others let go" {
+  shares = each(
+    [0.5, 1.0, 1.0, 1.0, 1.0, 1.0, 0.5],
+    [0.5, 1.5, 0.0, 1.5, 1.0, 1.0, 0.5],
+    [0.0, 1.5, 1.0, 1.0, 1.0, 1.0, 0.5],
+    [0.5, 1.5, 0.0, 1.5, 1.5, 0.0, 1.0],
+  )
+
+  var sheet = pegged(300, 100, 7)
+  for at, share in shares {
+    if share == 0.0 { sheet.pegs[at] = 1e-6 }
+  }
+
+  var garden = in_still_air([sheet])
+  garden.advance_to(600)
+  loads = mean_loads(edit garden, 600)
+  expect 0.99 < loads.sum() / weight(sheet) < 1.03
+  for at, load in loads {
+    expect (6.0 * load / weight(sheet)).is_near(shares[at], 0.15)
+  }
+}
+
+test "a weak corner peg unzips a row of pegs that would have held, one after another" {
+  var sheet = pegged(300, 100, 7)
+  sheet.pegs = List.filled(7, 1.3 * weight(sheet) / 6.0)
+  var flawed = copy sheet
+  flawed.pegs[0] = 1e-6
+  var garden = in_still_air([sheet, flawed], line_height_cm: 400)
+  garden.advance_to(1800)
+  expect garden.sheets.map(hung => hung.pegs_left()) == [7, 0]
+  steps = garden.sheets[1].fastenings.map(fastening => fastening.peg.steps_held)
+  expect every at in 1..7 { steps[at - 1] < steps[at] }
+}

@@ -1,4 +1,4 @@
-import ./wind { Forecast }
+import ./wind { Forecast, Speed }
 
 const washing_line = Line { length: 3.0, height: 2.0 }
 const towel = Cut { width: 0.6, height: 0.6, mass: 0.1, columns: 4, rows: 4 }
@@ -110,4 +110,42 @@ test "a lone peg feels all that the air and gravity do to the sheet, even at ful
   var total = run_ticks(edit cloth, drafts, hang([unbreakable], cut).fastenings, washing_line, 1)[0]
   for node in cloth.nodes { total += node.position - node.previous }
   expect (cut.force_to_shift(total) - vector(0.0, -9.81 * cut.mass, 0.0)).length() < 1e-6
+}
+
+fn sum_of_positions(cloth: Cloth) -> Vector {
+  var sum = vector(0.0, 0.0, 0.0)
+  for node in cloth.nodes { sum += node.position }
+  sum
+}
+
+// For each peg, whether it's strong.
+type Row = List<Bool> where 1 <= it.size <= 12
+
+test "in any wind, the pegs that hold feel exactly the motion that they take from the cloth" (
+  row: Row,
+  breeze: Speed,
+  seed: Int,
+) {
+  cut = Cut { width: 2.0, height: 1.2, mass: 0.2, columns: 3 * peg_gaps(row.size), rows: 7 }
+  var sheet = hang(row.map(is_strong => if is_strong { unbreakable } else { 1e-9 }), cut)
+  wind = Wind(Forecast { breeze }, seed)
+  for _ in 0..60 { sheet.step(wind) }
+  drafts = sheet.cloth.drafts(point => wind.at(point))
+  var held = copy sheet.cloth, free = copy sheet.cloth
+  free.tick(drafts)
+  var pull = vector(0.0, 0.0, 0.0)
+  for at, strayed in run_ticks(edit held, drafts, sheet.fastenings, washing_line, 1) {
+    expect (strayed.length() > 0.0) == row[at]
+    pull += strayed
+  }
+
+  expect cut.force_to_shift(sum_of_positions(free) - sum_of_positions(held) - pull).length() < 1e-6
+}
+
+test "the ground slows a sliding node by how hard it presses, and stops a slow one" {
+  (slide, left) = each((0.5, 0.44), (0.05, 0.0))
+  start = vector(0.0, 0.0, 0.0)
+  var nodes = [Node { position: vector(0.6 * slide, -0.1, 0.8 * slide), previous: start }]
+  land(edit nodes)
+  expect (nodes[0].position - vector(0.6 * left, 0.0, 0.8 * left)).length() < 1e-9
 }
