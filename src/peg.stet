@@ -41,6 +41,8 @@ pub fn Peg.is_holding(self) -> Bool {
 
 // Puts a load on the peg for one step.
 pub fn Peg.bear(edit self, load: F64) {
+  require load >= 0.0  // One that isn't a number would pass for a lull.
+
   claim if (old self).is_holding() { identical(@loads, old @loads + [load]) }
   claim identical(@strength, old @strength) and @overload_steps == old @overload_steps
 

@@ -39,8 +39,13 @@ spec fn are_apart(fastenings: [Fastening], node_count: Int) -> Bool {
   }
 }
 
-// No cloth is below the ground.
+// All the cloth is at a real place, on the ground or above it.
 spec fn is_above_ground(nodes: [Node]) -> Bool {
+  every node in nodes { node.position.is_finite() and node.position.y >= 0.0 }
+}
+
+// This is weaker, since it also holds of a height that isn't a number.
+spec fn is_not_buried(nodes: [Node]) -> Bool {
   every node in nodes { not node.position.y < 0.0 }
 }
 
@@ -57,7 +62,7 @@ spec fn is_pegged(nodes: [Node], fastenings: [Fastening], line: Line) -> Bool {
 // Lifts the nodes that have sunk into the ground, which resists their sliding as hard as they
 // press.
 fn land(edit nodes: [Node]) {
-  claim is_above_ground(nodes)
+  claim is_not_buried(nodes)
 
   for edit node in nodes {
     if not node.position.y < 0.0 { continue }
@@ -70,9 +75,9 @@ fn land(edit nodes: [Node]) {
 
 // Puts each pegged node back on the line, and adds how far it had strayed to its peg's total.
 fn hold(edit nodes: [Node], fastenings: [Fastening], line: Line, edit strayed: [Vector]) {
-  proved require are_apart(fastenings, nodes.size) and is_above_ground(nodes)
+  proved require are_apart(fastenings, nodes.size) and is_not_buried(nodes)
 
-  claim is_above_ground(nodes) and is_pegged(nodes, fastenings, line)
+  claim is_not_buried(nodes) and is_pegged(nodes, fastenings, line)
 
   for at, fastening in fastenings {
     if not fastening.peg.is_holding() { continue }
@@ -137,7 +142,7 @@ fn run_ticks(
   var strayed = List.filled(fastenings.size, vector(0.0, 0.0, 0.0))
   nearest = nearest_pegs(cloth.cut, fastenings)
   for done in 0..ticks {
-    invariant done == 0 or is_above_ground(cloth.nodes) and is_pegged(cloth.nodes, fastenings, line)
+    invariant done == 0 or is_not_buried(cloth.nodes) and is_pegged(cloth.nodes, fastenings, line)
 
     cloth.tick(drafts)
     tether(edit cloth, fastenings, line, nearest, edit strayed)
@@ -145,6 +150,8 @@ fn run_ticks(
     hold(edit cloth.nodes, fastenings, line, edit strayed)
   }
 
+  // No proof rules this out, and the pegs of such a sheet would be reported as having held.
+  if not cloth.nodes.all(node => node.position.is_finite()) { panic("the motion isn't finite") }
   strayed
 }
 

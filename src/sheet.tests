@@ -1,3 +1,5 @@
+import sim
+import tasks
 import ./wind { Forecast, Speed }
 
 const washing_line = Line { length: 3.0, height: 2.0 }
@@ -148,4 +150,16 @@ test "the ground slows a sliding node by how hard it presses, and stops a slow o
   var nodes = [Node { position: vector(0.6 * slide, -0.1, 0.8 * slide), previous: start }]
   land(edit nodes)
   expect (nodes[0].position - vector(0.6 * left, 0.0, 0.8 * left)).length() < 1e-9
+}
+
+test "motion that isn't finite stops the run" {
+  sim.allow_panics(1)
+  sheet = hang([unbreakable, unbreakable])
+  drafts = sheet.cloth.drafts(_ => vector(0.0, 0.0, 0.0))
+  height = each(F64.nan(), F64.infinity())
+  expect tasks.isolated(() => {
+    var cloth = copy sheet.cloth
+    cloth.nodes[12].position.y = height
+    run_ticks(edit cloth, drafts, sheet.fastenings, washing_line, 1)
+  }) fails tasks.StopReport { .. }
 }
