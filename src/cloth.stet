@@ -66,7 +66,7 @@ pub type Cloth { pub readonly cut: Cut, pub nodes: List<Node>, links: List<Link>
 // Makes cloth at rest. `place` gives the position of a point, from how far across and down the
 // cloth it is, each from 0 to 1.
 pub fn Cloth.new(cut: Cut, place: fn(F64, F64) -> Vector) -> Cloth {
-  claim result.nodes.size == cut.node_count()
+  claim identical(result.cut, cut) and result.nodes.size == cut.node_count()
 
   nodes = List.filled_by(cut.node_count(), at => {
     (column, row) = (at % (cut.columns + 1), at / (cut.columns + 1))

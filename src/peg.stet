@@ -20,6 +20,15 @@ pub type Peg {
   claim every at in @loads.size - @streak..@loads.size { @loads[at] > @strength }
   claim @streak == @loads.size or not @loads[@loads.size - @streak - 1] > @strength
 
+  // It never held on past the step at which it should have let go.
+  claim every end in 0..@loads.size {
+    not ends_overloaded(@loads[..end], @strength, @overload_steps)
+  }
+
+  // The peak that's reported is the greatest load that it bore.
+  claim every load in @loads { load <= @peak_load }
+  claim @peak_load == 0.0 or any load in @loads { load == @peak_load }
+
 // True if each of the last `steps` loads was more than `strength`.
 pub spec fn ends_overloaded(loads: [F64], strength: F64, steps: Int) -> Bool {
   0 <= steps <= loads.size and every at in loads.size - steps..loads.size { loads[at] > strength }

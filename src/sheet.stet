@@ -30,6 +30,13 @@ pub type Sheet {
   claim are_apart(@fastenings, @cloth.nodes.size)
   claim is_above_ground(@cloth.nodes)
   claim is_pegged(@cloth.nodes, @fastenings, @line)
+  claim grips_corners(@fastenings, @cloth.cut)
+
+// The first peg grips the top left corner, and unless it's alone, the last grips the top right.
+spec fn grips_corners(fastenings: [Fastening], cut: Cut) -> Bool {
+  (fastenings.size < 1 or fastenings[0].node == 0)
+    and (fastenings.size < 2 or fastenings[fastenings.size - 1].node == cut.columns)
+}
 
 // Each peg grips a node of its own.
 spec fn are_apart(fastenings: [Fastening], node_count: Int) -> Bool {
@@ -196,9 +203,11 @@ pub fn Sheet.hang(
 ) -> Sheet {
   require cut.columns % peg_gaps(strengths.size) == 0
 
-  claim identical(result.line, line) and result.fastenings.size == strengths.size
+  claim identical(result.line, line) and identical(result.cloth.cut, cut)
+  claim result.fastenings.size == strengths.size
   claim every at, fastening in result.fastenings {
     fastening.peg.is_holding()
+      and fastening.peg.steps_held == 0
       and fastening.peg.overload_steps == overload_steps
       and identical(fastening.peg.strength, strengths[at])
   }
@@ -216,7 +225,8 @@ pub fn Sheet.hang(
 }
 
 pub fn Sheet.step(edit self, wind: Wind) {
-  claim identical(@line, old @line) and @fastenings.size == old @fastenings.size
+  claim identical(@line, old @line) and identical(@cloth.cut, old @cloth.cut)
+  claim @fastenings.size == old @fastenings.size
   claim every at, now in @fastenings { is_one_step_on((old @fastenings)[at], now) }
 
   drafts = @cloth.drafts(point => wind.at(point))
