@@ -1,6 +1,7 @@
 // The whole scene in motion: a line of sheets, and the wind.
 import ./cloth { Cut }
 import ./line { Line }
+import ./peg { Strength }
 import ./scene { Scene, SheetPlan }
 import ./sheet { Sheet, gather, peg_gaps, steps_per_second }
 import ./wind { Wind }
@@ -36,9 +37,43 @@ pub type Garden {
   pub readonly sheets: List<Sheet>,
   pub readonly wind: Wind,
   pub readonly steps_taken: Size = 0,
+  pub readonly scene: ProofOnly<Scene>,
+}
+  claim @line.height == F64(@scene.line_height_cm) / 100.0
+  claim identical(@wind.time, F64(@steps_taken) / 600.0)
+  claim @sheets.size == @scene.sheets.size
+  claim every sheet in @sheets {
+    identical(sheet.line, @line) and is_at_step(sheet, @steps_taken)
+  }
+  claim every at, sheet in @sheets {
+    is_cut_to(sheet.cloth.cut, @scene.sheets[at])
+      and has_pegs(sheet, @scene.sheets[at].pegs, @scene.overload_steps)
+  }
+
+spec fn is_cut_to(cut: Cut, plan: SheetPlan) -> Bool {
+  identical(cut.width, F64(plan.width_cm) / 100.0)
+    and identical(cut.height, F64(plan.height_cm) / 100.0)
+    and identical(cut.mass, cut.width * cut.height * plan.weight_gsm / 1000.0)
+}
+
+spec fn has_pegs(sheet: Sheet, strengths: [Strength], overload_steps: Int) -> Bool {
+  sheet.fastenings.size == strengths.size and every at, fastening in sheet.fastenings {
+    fastening.peg.strength == strengths[at] and fastening.peg.overload_steps == overload_steps
+  }
+}
+
+// A peg that holds has borne one load for each step, and an open one let go at one of those steps.
+spec fn is_at_step(sheet: Sheet, step: Int) -> Bool {
+  every fastening in sheet.fastenings {
+    peg = fastening.peg
+    if peg.is_holding() { peg.steps_held == step } else { peg.steps_held <= step }
+  }
 }
 
 pub fn Garden.new(scene: Scene) -> Garden {
+  claim identical(result.scene, scene) and result.steps_taken == 0
+  claim identical(result.wind, Wind(scene.wind, scene.seed))
+
   length = spacing + scene.sheets.sum(plan => room_for(plan))
   line = Line { length, height: meters(scene.line_height_cm) }
   var sheets = List<Sheet>(), left = spacing
@@ -47,15 +82,43 @@ pub fn Garden.new(scene: Scene) -> Garden {
     left += room_for(plan)
   }
 
-  Garden { line, sheets, wind: Wind(scene.wind, scene.seed) }
+  Garden { line, sheets, wind: Wind(scene.wind, scene.seed), scene: proof_only(scene) }
 }
 
 pub fn seconds_at(step: Int) -> F64 { F64(step) / F64(steps_per_second) }
 
-pub fn Garden.advance_to(edit self, step: Int) {
-  while @steps_taken < step {
-    for edit sheet in @sheets { sheet.step(@wind) }
-    @steps_taken += 1
-    @wind.advance_to(seconds_at(@steps_taken))
+// For claims, which can't call a method that edits.
+fn stepped(take sheet: Sheet, wind: Wind) -> Sheet {
+  var next = sheet
+  next.step(wind)
+  next
+}
+
+// A peg that had let go is just as it was.
+spec fn keeps_open(before: [Sheet], after: [Sheet]) -> Bool {
+  after.size == before.size and every at, sheet in before {
+    after[at].fastenings.size == sheet.fastenings.size and every peg_at, was in sheet.fastenings {
+      was.peg.is_holding() or identical(after[at].fastenings[peg_at].peg, was.peg)
+    }
   }
+}
+
+fn Garden.step(edit self) {
+  claim identical(@scene, old @scene) and @steps_taken == old @steps_taken + 1
+  claim keeps_open(old @sheets, @sheets)
+
+  // Every sheet, pegged or free, takes exactly one step in the same wind.
+  claim every at, sheet in @sheets { identical(sheet, stepped((old @sheets)[at], old @wind)) }
+
+  for edit sheet in @sheets { sheet.step(@wind) }
+  @steps_taken += 1
+  @wind.advance_to(seconds_at(@steps_taken))
+}
+
+pub fn Garden.advance_to(edit self, step: Int) {
+  claim identical(@scene, old @scene) and @steps_taken == max(old @steps_taken, step)
+  claim keeps_open(old @sheets, @sheets)
+  claim Garden.step.calls.size == @steps_taken - old @steps_taken
+
+  while @steps_taken < step { @step() }
 }
