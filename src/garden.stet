@@ -63,7 +63,7 @@ spec fn has_pegs(sheet: Sheet, strengths: [Strength], overload_steps: Int) -> Bo
 }
 
 // A peg that holds has borne one load for each step, and an open one let go at one of those steps.
-spec fn is_at_step(sheet: Sheet, step: Int) -> Bool {
+pub spec fn is_at_step(sheet: Sheet, step: Int) -> Bool {
   every fastening in sheet.fastenings {
     peg = fastening.peg
     if peg.is_holding() { peg.steps_held == step } else { peg.steps_held <= step }

@@ -1,9 +1,10 @@
 import cli
 import io
 import system
-import ./garden { Garden }
+import ./garden { Garden, is_at_step }
 import ./picture { Stage }
 import ./scene { Scene, step_of_frame }
+import ./sheet { Sheet }
 import ./shot
 import ./timeline
 
@@ -16,14 +17,40 @@ data Options {
 
 Options is cli.Cli { scene as "SCENE", out as "-o --out FOLDER" }
 
+// A run has one garden, which is made from the scene that was read.
+claim before Garden.new(plan) {
+  Garden.new.calls.size == 0 and last read_scene returned written and identical(written, plan)
+}
+
 fn read_scene(options: Options) -> Scene {
   written = scene.parse(io.read(options.scene.path()))
   Scene { ..written, seed: options.seed else written.seed }
 }
 
 fn film(plan: Scene, edit garden: Garden, folder: Path) {
+  proved require identical(garden.scene, plan) and garden.steps_taken == 0
+
+  claim identical(garden.scene, plan)
+  claim if succeeds { garden.steps_taken == plan.last_step() }
+
+  // Frames are saved in order, and each is drawn at its own step.
+  claim before shot.save_frame(_, number, _, svg) {
+    number == shot.save_frame.calls.size
+      and last Stage.frame(_, drawn) returned picture
+      and picture == svg
+      and identical(drawn.scene, plan)
+      and drawn.steps_taken == step_of_frame(number, plan.frames_per_second)
+  }
+
+  // The timeline is saved only once every frame has been.
+  claim before shot.save_timeline(_, _) {
+    shot.save_frame.calls.size == plan.last_frame() + 1 and shot.save_frame never failed
+  }
+
   stage = Stage(plan, garden.line)
   for frame in 0..=plan.last_frame() {
+    invariant garden.steps_taken <= step_of_frame(frame, plan.frames_per_second)
+
     garden.advance_to(step_of_frame(frame, plan.frames_per_second))
     shot.save_frame(folder, frame, plan.last_frame(), stage.frame(garden))
   }
@@ -31,13 +58,21 @@ fn film(plan: Scene, edit garden: Garden, folder: Path) {
   shot.save_timeline(folder, timeline.csv(garden.sheets, plan.frames_per_second))
 }
 
+spec fn are_at_step(sheets: [Sheet], plan: Scene, step: Int) -> Bool {
+  sheets.size == plan.sheets.size and every sheet in sheets { is_at_step(sheet, step) }
+}
+
 fn animate(plan: Scene, options: Options) {
+  // The timeline and the summary are of every sheet, at the end of the run.
+  claim before timeline.csv(sheets, _) { are_at_step(sheets, plan, plan.last_step()) }
+  claim before timeline.summary(sheets, _) { are_at_step(sheets, plan, plan.last_step()) }
+
   var garden = Garden(plan)
   if options.out is some(folder) {
     shot.prepare(folder.path(), options.scene.path())
     film(plan, edit garden, folder.path())
   } else {
-    garden.advance_to(step_of_frame(plan.last_frame(), plan.frames_per_second))
+    garden.advance_to(plan.last_step())
   }
 
   io.write_stdout(timeline.summary(garden.sheets, plan.frames_per_second))

@@ -113,3 +113,31 @@ test "output that can't be saved exits with 1" with scenarios {
     expect result.exit_code == 1 and result.stderr.contains("taken")
   })
 }
+
+fn saved_run(folder: Str) -> List<Text?> {
+  ["timeline.csv", "frame-0000.svg", "frame-0001.svg", "frame-0002.svg"].map(
+    name => read_file("{folder}/{name}")
+  )
+}
+
+test "whatever fails, a folder that has a timeline holds one whole run" with scenarios {
+  with_tool(() => {
+    quick = sample.replace("second\": 12", "second\": 100").replace(": 60", ": 8")
+    write_file("old.json", quick.replace("0.25", "0.02").replace("red", "blue"))
+    write_file("new.json", quick.replace("0.25", "0.01"))
+    expect run_command("old.json --out shot").exit_code == 0
+    expect run_command("new.json --out whole").exit_code == 0
+    (earlier, whole) = (saved_run("shot"), saved_run("whole"))
+    outcome = simulate(() => run_command("new.json --out shot"))
+    found = saved_run("shot")
+    is_unfinished = outcome.exit_code != 0 and (found[0] is none or found == earlier)
+    expect is_unfinished or found == whole
+  })
+}
+
+test "saving frames doesn't change what's printed" with scenarios {
+  with_tool(() => {
+    write_file("late.json", sample.replace(": 60", ": {each(150, 151)}"))  // The last step is 150.
+    expect run_command("late.json") == run_command("late.json --out shot")
+  })
+}

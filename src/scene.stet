@@ -42,9 +42,11 @@ pub Scene is Json
 pub fn parse(source: [u8]) -> Scene { json.decode_strict<Scene>(source) }
 
 // Frame 0 shows the start, and this one the end.
-pub fn Scene.last_frame(self) -> Int {
+pub fn Scene.last_frame(self) -> Size {
   (@seconds * F64(@frames_per_second)).round().to_int() else panic("the running time has a range")
 }
+
+pub fn Scene.last_step(self) -> Int { step_of_frame(@last_frame(), @frames_per_second) }
 
 // How many steps have been taken when a frame is drawn.
 pub fn step_of_frame(frame: Size, rate: FrameRate) -> Int { frame * steps_per_second / rate }
