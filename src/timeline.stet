@@ -2,18 +2,63 @@
 import ./garden { seconds_at }
 import ./peg { Peg }
 import ./scene { FrameRate, frame_of_step }
-import ./sheet { Sheet }
+import ./sheet { Fastening, Sheet }
 
 data Release { sheet_number: Int, peg_number: Int, peg: Peg }
 
+// The release is of a peg that exists, and has that peg's record.
+spec fn is_true_to(release: Release, sheets: [Sheet]) -> Bool {
+  sheets.get(release.sheet_number - 1) is some(sheet)
+    and sheet.fastenings.get(release.peg_number - 1) is some(fastening)
+    and identical(release.peg, fastening.peg)
+}
+
+spec fn lists(found: [Release], sheet_at: Int, peg_at: Int) -> Bool {
+  any release in found {
+    release.sheet_number == sheet_at + 1 and release.peg_number == peg_at + 1
+  }
+}
+
+spec fn lists_open(found: [Release], sheet_at: Int, fastenings: [Fastening]) -> Bool {
+  every peg_at, fastening in fastenings {
+    fastening.peg.is_holding() or lists(found, sheet_at, peg_at)
+  }
+}
+
+spec fn is_left_of(release: Release, sheet_number: Int, peg_number: Int) -> Bool {
+  release.sheet_number < sheet_number
+    or release.sheet_number == sheet_number and release.peg_number < peg_number
+}
+
+spec fn has_no_repeats(found: [Release]) -> Bool {
+  every at, one in found {
+    every earlier in 0..at {
+      one.sheet_number != found[earlier].sheet_number or one.peg_number != found[earlier].peg_number
+    }
+  }
+}
+
 // Pegs that let go at the same step are listed from left to right.
 fn releases(sheets: [Sheet]) -> List<Release> {
-  claim every release in result { not release.peg.is_holding() }
+  claim every release in result { not release.peg.is_holding() and is_true_to(release, sheets) }
   claim every at in 1..result.size { result[at - 1].peg.steps_held <= result[at].peg.steps_held }
+
+  // Every peg that failed is listed, and only once.
+  claim every at, sheet in sheets { lists_open(result, at, sheet.fastenings) }
+  claim has_no_repeats(result)
 
   var found = List<Release>()
   for sheet_at, sheet in sheets {
+    invariant every at in 0..sheet_at { lists_open(found, at, sheets[at].fastenings) }
+    invariant has_no_repeats(found)
+    invariant every release in found { release.sheet_number <= sheet_at }
+
     for peg_at, fastening in sheet.fastenings {
+      invariant every at in 0..sheet_at { lists_open(found, at, sheets[at].fastenings) }
+      invariant lists_open(found, sheet_at, sheet.fastenings[..peg_at])
+      invariant has_no_repeats(found)
+      invariant every release in found { is_left_of(release, sheet_at + 1, peg_at + 1) }
+
       if fastening.peg.is_holding() { continue }
       found.push(Release { sheet_number: sheet_at + 1, peg_number: peg_at + 1, peg: fastening.peg })
     }

@@ -36,3 +36,12 @@ test "the timeline lists each peg at the step when it was seen to let go" (
   rows = text.lines()[1..].map(row => row.split(',').list())
   expect rows.map(row => "{row[1]} {row[2]} {row[3]} {row[4]} {row[7]}") == expected
 }
+
+test "a sheet that has one peg left has stayed on the line" {
+  var garden = Garden(Scene { seconds: 1.0, overload_steps: 5, sheets: [plan([:flimsy, :strong])] })
+  garden.advance_to(30)
+  text = summary(garden.sheets, 600)
+  rows = text.lines()
+  expect rows[0] == "sheet 1 stayed on the line"
+  expect rows[1].ends_with("let go at 0.008 s (frame 5)") and rows[2].ends_with("held")
+}
