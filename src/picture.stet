@@ -8,7 +8,7 @@ import ./cloth { gravity }
 import ./fabric
 import ./garden { Garden, seconds_at }
 import ./line { Line }
-import ./pattern { Patch }
+import ./pattern { Patch, has_no_holes, is_woven }
 import ./scene { Scene }
 import ./scenery { Scenery }
 import ./sheet { Fastening }
@@ -22,6 +22,12 @@ const peg_color = colors.rgb(206, 146, 72)
 pub type Stage { camera: Camera, scenery: Scenery, patterns: List<List<Patch>> }
 
 pub fn Stage.new(scene: Scene, line: Line) -> Stage {
+  claim result.patterns.size == scene.sheets.size
+  claim every at, plan in scene.sheets {
+    is_woven(result.patterns[at], plan.stripes, plan.weave, plan.width_cm, plan.height_cm)
+      and has_no_holes(result.patterns[at], plan.width_cm, plan.height_cm)
+  }
+
   Stage {
     camera: Camera(scene.camera, line),
     scenery: Scenery(line),
