@@ -28,3 +28,25 @@ test "what's further off is smaller, and nearer the horizon" {
 test "nothing behind the camera is seen" {
   expect Camera(View {}, garden_line).project(vector(3.0, 1.0, -50.0)) is none
 }
+
+fn spot_of(view: View, x: F64, y: F64) -> Spot {
+  Camera(view, garden_line).project(vector(x, y, 0.0)) else panic("it's in view")
+}
+
+test "the first post is on the left from the front, and on the right from behind" {
+  expect spot_of(View {}, 0.0, 0.0).x < 640.0 < spot_of(View { angle: 180.0 }, 0.0, 0.0).x
+}
+
+test "a camera that has walked to the right is nearer the right post" {
+  view = View { angle: 30.0 }
+  expect (spot_of(view, 0.0, 0.0).depth - spot_of(view, 6.0, 0.0).depth).is_near(3.0, 1e-9)
+  camera = Camera(view, garden_line)
+  expect camera.right.dot(camera.ahead).is_near(0.0, 1e-9)
+}
+
+test "a square on the line is drawn square, and grows with the zoom" {
+  view = View { zoom: each(0.5, 1.0, 3.0) }
+  (low, high) = (spot_of(view, 2.0, 0.0), spot_of(view, 3.0, 1.0))
+  side = view.zoom * spot_of(View {}, 2.0, 0.0).pixels(1.0)
+  expect (high.x - low.x).is_near(side, 1e-9) and (low.y - high.y).is_near(side, 1e-9)
+}

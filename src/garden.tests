@@ -164,3 +164,10 @@ test "a weak corner peg unzips a row of pegs that would have held, one after ano
   steps = garden.sheets[1].fastenings.map(fastening => fastening.peg.steps_held)
   expect every at in 1..7 { steps[at - 1] < steps[at] }
 }
+
+test "sheets take up 90% of their width, 30 cm apart, on evenly spaced pegs" {
+  garden = in_still_air([plan(100, 4), plan(20, 1), plan(50, 2)])
+  places = garden.sheets.map(sheet => sheet.fastenings.map(fastening => fastening.x.round_to(6)))
+  expect places == [[0.3, 0.6, 0.9, 1.2], [1.5], [1.98, 2.43]]
+  expect garden.line.length.is_near(2.73, 1e-9)
+}

@@ -1,6 +1,8 @@
+import ./camera { Spot, View }
 import ./canvas { px }
-import ./pattern { Stripe }
-import ./scene { SheetPlan }
+import ./cloth { Cloth }
+import ./pattern { Stripe, Weave }
+import ./scene { Centimeters, SheetPlan }
 import ./wind { Forecast }
 
 const striped = SheetPlan {
@@ -51,4 +53,143 @@ test "a sprung peg leaves from the line, and ends up lying on the grass" {
   expect sprung_peg(anchor, 0.2).0.y > anchor.y
   (middle, angle) = sprung_peg(anchor, 60.0)
   expect middle.y.is_near(0.0, 1e-9) and angle.cos().is_near(0.0, 1e-9)
+}
+
+// Which of red, green and blue are in a color. Shading leaves that alone.
+type Hue = (Bool, Bool, Bool)
+
+fn hue_of(color: colors.Color) -> Hue { (color.red() > 0, color.green() > 0, color.blue() > 0) }
+
+// A patch or a rod, as it's read back from a frame.
+data Drawn { corners: List<(F64, F64)>, color: colors.Color, is_filled: Bool }
+
+fn read_shape(row: Str) -> Drawn? {
+  (path, rest) = (try row.strip_prefix("<path d=\"M")).cut('"')
+  color = try colors.parse((try (try rest).cut_text("stroke=\"").1).first_bytes(7))
+  var corners = List<(F64, F64)>()
+  for pair in path.trim_suffix("Z").words() {
+    (x, y) = pair.cut(',')
+    corners.push((try x.to_float(), try y?.to_float()))
+  }
+
+  Drawn { corners, color, is_filled: path.ends_with("Z") }
+}
+
+// What a viewer is shown at one step, and the garden that it should be a picture of.
+data Still { garden: Garden, camera: Camera, shapes: List<Drawn> }
+
+fn Still.new(scene: Scene, step: Int) -> Still {
+  var garden = Garden(scene)
+  garden.advance_to(step)
+  svg = Stage(scene, garden.line).frame(garden)
+  shapes = svg.lines().filter_map(row => read_shape(row))
+  Still { camera: Camera(scene.camera, garden.line), garden, shapes }
+}
+
+fn Still.spot(self, point: Vector) -> Spot { @camera.project(point) else panic("it's in view") }
+
+// The colors of the shapes that have just these corners, to the tenth of a pixel that's written.
+fn Still.colors_at(self, points: [Vector]) -> List<colors.Color> {
+  spots = points.map(point => @spot(point))
+  @shapes.filter_map(shape => {
+    is_there = shape.corners.size == spots.size and every at, (x, y) in shape.corners {
+      x.is_near(spots[at].x, 0.051) and y.is_near(spots[at].y, 0.051)
+    }
+
+    if is_there { shape.color } else { none }
+  })
+}
+
+// Where a point of the flat cloth is now: the mean of the nodes, each weighted by its nearness.
+fn locate(cloth: Cloth, plan: SheetPlan, x_cm: Int, y_cm: Int) -> Vector {
+  across = F64(x_cm * cloth.cut.columns) / F64(plan.width_cm)
+  down = F64(y_cm * cloth.cut.rows) / F64(plan.height_cm)
+  var sum = vector(0.0, 0.0, 0.0)
+  for at, node in cloth.nodes {
+    (column, row) = (F64(at % (cloth.cut.columns + 1)), F64(at / (cloth.cut.columns + 1)))
+    share = max(1.0 - (column - across).abs(), 0.0) * max(1.0 - (row - down).abs(), 0.0)
+    sum += node.position.scale(share)
+  }
+
+  sum
+}
+
+fn hue_at(plan: SheetPlan, x_cm: Int, y_cm: Int) -> Hue {
+  repeat = plan.stripes.flat_map(stripe => List.filled(stripe.width_cm, hue_of(stripe.color)))
+  (across, down) = (repeat[x_cm % repeat.size], repeat[y_cm % repeat.size])
+  match plan.weave {
+    :vertical => across
+    :horizontal => down
+    :check => (across.0 or down.0, across.1 or down.1, across.2 or down.2)
+  }
+}
+
+fn woven(
+  width_cm: Centimeters,
+  height_cm: Centimeters,
+  weave: Weave,
+  bands: [(Str, Int)],
+) -> SheetPlan {
+  stripes = bands.map(((name, width)) => Stripe {
+    color: colors.parse(name) else panic("it's a color"),
+    width_cm: width,
+  })
+
+  SheetPlan { width_cm, height_cm, weave, stripes, pegs: [100.0, 100.0] }
+}
+
+// No two are alike. The third tears free, and the fourth swings from one corner.
+fn wash_day() -> Scene {
+  Scene {
+    seconds: 1.0,
+    line_height_cm: 70,
+    camera: View { angle: 20.0, zoom: 0.8 },
+    sheets: [
+      woven(31, 17, :vertical, [("red", 3), ("blue", 8)]),
+      woven(14, 23, :check, [("lime", 5), ("red", 2)]),
+      SheetPlan { ..woven(18, 27, :horizontal, [("blue", 2), ("yellow", 5)]), pegs: [1e-6, 1e-6] },
+      SheetPlan { ..woven(14, 23, :vertical, [("cyan", 4), ("red", 1)]), pegs: [100.0, 1e-6] },
+      woven(25, 90, :horizontal, [("magenta", 7), ("lime", 13), ("white", 1)]),
+    ],
+  }
+}
+
+test "each sheet's own stripes are drawn on their own bit of cloth, wherever it has gone" {
+  scene = wash_day()
+  still = Still(scene, each(0, 150, 400))
+  var count = 0
+  for at, plan in scene.sheets {
+    cloth = still.garden.sheets[at].cloth
+    for Patch { left, right, top, bottom, .. } in pattern.patches(
+      plan.stripes, plan.weave, plan.width_cm, plan.height_cm,
+    ) {
+      corners = [(left, top), (right, top), (right, bottom), (left, bottom)]
+      found = still.colors_at(corners.map(((x, y)) => locate(cloth, plan, x, y)))
+      expect found.any(color => hue_of(color) == hue_at(plan, left, top))
+      count += 1
+    }
+  }
+
+  expect still.shapes.count(shape => shape.is_filled) == count
+}
+
+test "the posts, the rope and the pegs are drawn at the scene's height" {
+  line_height_cm = each(10, 120, 209, 210, 1000)
+  still = Still(Scene { ..sample, line_height_cm, sheets: [striped, striped] }, 60)
+  (line, height) = (still.garden.line, F64(line_height_cm) / 100.0)
+  for x in [0.0, F64(line.length)] {
+    expect still.colors_at([vector(x, 0.0, 0.0), vector(x, height + 0.1, 0.0)]) == [post_color]
+  }
+
+  rope = List.filled_by(81, at => line.point_at(line.length * F64(at) / 80.0))
+  expect rope[0].y.is_near(height, 1e-9) and rope[80].y.is_near(height, 1e-9)
+  for at in 0..80 { expect still.colors_at(rope[at..at + 2]) == [rope_color] }
+
+  // By now each sheet's left peg still holds its corner, and its right one has sprung off.
+  arm = vector(0.0, 0.04, 0.0)
+  for sheet in still.garden.sheets {
+    (corner, bare) = (sheet.cloth.position(0, 0), line.point_at(sheet.fastenings[1].x))
+    expect still.colors_at([corner - arm, corner + arm]) == [peg_color]
+    expect still.colors_at([bare - arm, bare + arm]).is_empty()
+  }
 }
