@@ -1,4 +1,6 @@
+import ./camera { Camera, View }
 import ./cloth { Cut }
+import ./line { Line }
 
 const cut = Cut { width: 0.9, height: 0.5, mass: 0.1, columns: 7, rows: 4 }
 const white = colors.rgb(255, 255, 255)
@@ -38,4 +40,32 @@ test "shading keeps a stripe's hue" {
 test "a shadow falls on the ground, away from the sun" {
   spot = shadow_of(vector(0.0, 2.0, 0.0))
   expect spot.y.is_near(0.0, 1e-9) and spot.x > 0.0 and spot.z > 0.0
+}
+
+// Gray 188 is half of white's light. The answers were worked out apart from this code.
+test "sunlit cloth is warm, and shaded cloth is blue" {
+  gray = colors.rgb(188, 188, 188)
+  expect shade(gray, sun) == colors.rgb(201, 199, 197)
+  expect shade(gray, vector(1.0, 0.0, 0.0)) == colors.rgb(166, 167, 172)
+}
+
+fn front_view() -> Canvas { Canvas(Camera(View {}, Line { length: 6.0, height: 2.0 })) }
+
+test "each patch of a curved sheet is lit by how it faces, whichever side is seen" {
+  // The cloth is wrapped around an upright drum, with its right side out or in.
+  side = each(1.0, -1.0)
+  cloth = Cloth(Cut { ..cut, columns: 18 }, (across, down) => {
+    angle = side * 2.0 * (across - 0.5)
+    vector(3.0 + 0.45 * angle.sin(), 1.0 - 0.5 * down, -0.45 * angle.cos())
+  })
+
+  for left in 5..85 by 4 {
+    var canvas = front_view()
+    draw(edit canvas, cloth, [Patch { left, right: left + 4, top: 20, bottom: 24, color: white }])
+    angle = side * 2.0 * (F64(left + 2) / 90.0 - 0.5)
+    expected = shade(white, vector(angle.sin(), 0.0, -angle.cos()))
+    svg = canvas.finish()
+    found = try colors.parse((try svg.text().cut_text("fill=\"").1).first_bytes(7))
+    expect (Int(found.red()) - Int(expected.red())).abs() <= 1
+  }
 }

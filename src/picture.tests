@@ -193,3 +193,40 @@ test "the posts, the rope and the pegs are drawn at the scene's height" {
     expect still.colors_at([bare - arm, bare + arm]).is_empty()
   }
 }
+
+test "in a frame, a plain sheet's folds are light toward the sun and dark edge on to it" {
+  plain = SheetPlan { width_cm: 40, height_cm: 40, pegs: [100.0, 100.0, 100.0] }
+  still = Still(Scene { seconds: 1.0, line_height_cm: 70, sheets: [plain] }, 0)
+  var sunny = List<Int>(), shady = List<Int>()
+  for y in 0..40 by 2 {
+    for x in 0..40 by 2 {
+      points = [(x, y), (x + 2, y), (x + 2, y + 2), (x, y + 2)].map(
+        ((across, down)) => locate(still.garden.sheets[0].cloth, plain, across, down)
+      )
+      normal = (points[2] - points[0]).cross(points[3] - points[1]).normalize_or_zero()
+      (to_sun, red) = (normal.dot(fabric.sun).abs(), still.colors_at(points)[0].red())
+      if to_sun > 0.6 { sunny.push(red) } else if to_sun < 0.3 { shady.push(red) }
+    }
+  }
+
+  expect sunny.size >= 20 and shady.size >= 20
+  expect sunny.sum() / sunny.size > shady.sum() / shady.size + 15
+}
+
+test "in a frame, each sheet and each post casts a shadow" {
+  scene = wash_day()
+  still = Still(scene, 0)
+  svg = Stage(scene, still.garden.line).frame(still.garden)
+  shadows = (try svg.cut_text("opacity=\"0.3\">\n").1).cut_text("</g>").0.lines()
+  line = still.garden.line
+
+  // A bottom corner of each sheet, and a top corner of each post.
+  casters = still.garden.sheets.map(
+    sheet => sheet.cloth.position(sheet.cloth.cut.columns, sheet.cloth.cut.rows)
+  ) + line.posts().map(x => line.point_at(x) + vector(0.04, 0.0, -0.04))
+  expect shadows.size == casters.size
+  for at, point in casters {
+    spot = still.spot(fabric.shadow_of(point))
+    expect shadows[at].contains("{px(spot.x)},{px(spot.y)}")
+  }
+}
