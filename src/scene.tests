@@ -35,3 +35,24 @@ test frame_of_step {
   85, 7  => 1
   86, 7  => 2
 }
+
+test "the defaults are those in the README" {
+  spelled_out = `
+    {
+      "seconds": 2, "frames_per_second": 24, "seed": 1, "overload_steps": 30, "line_height_cm": 210,
+      "camera": {"angle": 0, "zoom": 1},
+      "wind": {"breeze": 2, "heading": 50, "turbulence": 0.35, "gusts": []},
+      "sheets": [
+        {"width_cm": 20, "height_cm": 30, "pegs": [5, 6.5], "weight_gsm": 300, "weave": "vertical"}
+      ]
+    }
+    `
+
+  expect parse(smallest) == parse(spelled_out)
+}
+
+test "the running time is rounded to the nearest frame" {
+  (seconds, frame, step) = each((0.0, 0, 0), (1.02, 24, 600), (1.03, 25, 625))
+  scene = Scene { ..parse(smallest), seconds }
+  expect scene.last_frame() == frame and scene.last_step() == step
+}

@@ -46,3 +46,11 @@ test "turbulence is the eddies' typical share of the wind's speed" {
 test "the air is still at the ground" {
   expect Wind(Forecast {}, 1).at(vector(1.0, 0.0, 1.0)).length() == 0.0
 }
+
+test "the wind carries its eddies along with it" {
+  var wind = Wind(Forecast { breeze: 3.0, heading: 0.0 }, 1)
+  for edit eddy in wind.eddies { eddy.churn = 0.0 }
+  air = wind.at(vector(1.0, 2.0, 0.0))
+  for time in [0.5, 1.0, 2.0] { wind.advance_to(time) }
+  expect is_near(wind.at(vector(7.0, 2.0, 0.0)), air)
+}
