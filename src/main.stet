@@ -23,6 +23,11 @@ claim before Garden.new(plan) {
 }
 
 fn read_scene(options: Options) -> Scene {
+  claim if succeeds {
+    last scene.parse returned parsed
+      and identical(result, Scene { ..parsed, seed: options.seed else parsed.seed })
+  }
+
   written = scene.parse(io.read(options.scene.path()))
   Scene { ..written, seed: options.seed else written.seed }
 }
@@ -32,6 +37,10 @@ fn film(plan: Scene, edit garden: Garden, folder: Path) {
 
   claim identical(garden.scene, plan)
   claim if succeeds { garden.steps_taken == plan.last_step() }
+
+  claim before Stage.new(staged, line) {
+    identical(staged, plan) and identical(line, old garden.line)
+  }
 
   // Frames are saved in order, and each is drawn at its own step.
   claim before shot.save_frame(_, number, _, svg) {
@@ -64,8 +73,13 @@ spec fn are_at_step(sheets: [Sheet], plan: Scene, step: Int) -> Bool {
 
 fn animate(plan: Scene, options: Options) {
   // The timeline and the summary are of every sheet, at the end of the run.
-  claim before timeline.csv(sheets, _) { are_at_step(sheets, plan, plan.last_step()) }
-  claim before timeline.summary(sheets, _) { are_at_step(sheets, plan, plan.last_step()) }
+  claim before timeline.csv(sheets, rate) {
+    are_at_step(sheets, plan, plan.last_step()) and rate == plan.frames_per_second
+  }
+
+  claim before timeline.summary(sheets, rate) {
+    are_at_step(sheets, plan, plan.last_step()) and rate == plan.frames_per_second
+  }
 
   var garden = Garden(plan)
   if options.out is some(folder) {
