@@ -31,3 +31,10 @@ test "what's out of the picture or behind the camera is left out" {
   canvas.fill(each(triangle(50.0, 0.0), triangle(-50.0, 0.0), triangle(3.0, -50.0)), red)
   expect not canvas.finish().text().contains("path")
 }
+
+test "what's partly in the picture is drawn" {
+  var canvas = blank()
+  (x, y) = each((-50.0, 1.0), (50.0, 1.0), (3.0, -50.0), (3.0, 50.0))
+  canvas.fill(triangle(3.0, 0.0) + [vector(x, y, 0.0)], red)
+  expect canvas.finish().text().contains("path")
+}

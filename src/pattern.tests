@@ -44,3 +44,7 @@ test "a stripe may be wider than the sheet" {
   found = patches([Stripe { color: red, width_cm: Int.max_value() }], :check, 8, 4)
   expect found.size == 32 and found.all(patch => patch.color == red)
 }
+
+test "a check mixes red, green and blue alike" {
+  expect blend(colors.rgb(255, 10, 100), colors.rgb(201, 30, 0)) == colors.rgb(228, 20, 50)
+}

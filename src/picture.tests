@@ -230,3 +230,11 @@ test "in a frame, each sheet and each post casts a shadow" {
     expect shadows[at].contains("{px(spot.x)},{px(spot.y)}")
   }
 }
+
+test "a peg springs from the line at the step when it lets go" {
+  still = Still(sample, 30)
+  fastening = still.garden.sheets[0].fastenings[1]
+  (anchor, arm) = (still.garden.line.point_at(fastening.x), vector(0.0, 0.04, 0.0))
+  expect not fastening.peg.is_holding()
+  expect still.colors_at([anchor - arm, anchor + arm]) == [peg_color]
+}

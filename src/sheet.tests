@@ -163,3 +163,27 @@ test "motion that isn't finite stops the run" {
     run_ticks(edit cloth, drafts, sheet.fastenings, washing_line, 1)
   }) fails tasks.StopReport { .. }
 }
+
+test "a peg's load is the mean force that it takes to hold the cloth through a step" {
+  mass = each(0.02, 200.0)
+  cut = Cut { width: 2.0, height: 1.5, mass, columns: 9, rows: 4 }
+  var sheet = hang(List.filled(4, unbreakable), cut)
+  wind = Wind(Forecast { breeze: each(0.0, 50.0) }, 1)
+  for _ in 0..100 {
+    var cloth = copy sheet.cloth
+    drafts = cloth.drafts(point => wind.at(point))
+    strayed = run_ticks(edit cloth, drafts, sheet.fastenings, washing_line, 4)
+    sheet.step(wind)
+    for at, fastening in sheet.fastenings {
+      impulse = mass / 50.0 * strayed[at].length() * 2400.0
+      expect fastening.load.is_near(impulse * 600.0, 1e-6)
+    }
+  }
+}
+
+test "a sheet that's too heavy for the air to slow falls 1.23 m in half a second" {
+  var sheet = Sheet.hang(washing_line, 1.0, Cut { ..towel, mass: 1000.0 }, [1e-9, 1e-9], 1)
+  start = sum_of_positions(sheet.cloth)
+  for _ in 0..=300 { sheet.step(Wind(calm, 1)) }  // The pegs hold it for the first step.
+  expect ((start - sum_of_positions(sheet.cloth)).y / 25.0).is_near(0.5 * 9.81 * 0.25, 0.005)
+}

@@ -1,6 +1,7 @@
 import ./garden { Garden }
 import ./peg { Strength }
 import ./scene { Scene, SheetPlan }
+import ./wind { Forecast }
 
 table Grip | strength: Strength {
   flimsy   | 0.001
@@ -44,4 +45,31 @@ test "a sheet that has one peg left has stayed on the line" {
   rows = text.lines()
   expect rows[0] == "sheet 1 stayed on the line"
   expect rows[1].ends_with("let go at 0.008 s (frame 5)") and rows[2].ends_with("held")
+}
+
+test "in a gale, each row agrees with a count of the loads that its peg was seen to bear" {
+  strengths: List<Strength> = [60.5, 12.0, 45.0, 25.0, 90.0]
+  var garden = Garden(Scene {
+    seconds: 1.0,
+    overload_steps: 7,
+    wind: Forecast { breeze: 30.0 },
+    sheets: [SheetPlan { width_cm: 180, height_cm: 140, weight_gsm: 900.0, pegs: strengths }],
+  })
+
+  var seen = List.filled(5, List<F64>()), open = Set<Int>(), expected = List<Text>()
+  for step in 1..=600 {
+    garden.advance_to(step)
+    for at, fastening in garden.sheets[0].fastenings {
+      if open.has(at) { continue }
+      seen[at].push(fastening.load)
+      if seen[at].last_items(7).count(load => load > strengths[at]) < 7 { continue }
+      open.add(at)
+      time = "{(F64(step) / 600.0).to_fixed(3)},{step},{step.ceil_div(10)}"
+      peak = (try seen[at].max()).to_fixed(2)
+      expected.push("{time},1,{at + 1},{strengths[at]},{peak},{5 - open.size}\n")
+    }
+  }
+
+  expect open.size == 5
+  expect csv(garden.sheets, 60).cut('\n').1 == expected.join("")
 }

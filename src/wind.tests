@@ -54,3 +54,8 @@ test "the wind carries its eddies along with it" {
   for time in [0.5, 1.0, 2.0] { wind.advance_to(time) }
   expect is_near(wind.at(vector(7.0, 2.0, 0.0)), air)
 }
+
+test "the wind is halved 8 cm above the ground" {
+  wind = Wind(Forecast { breeze: 6.0, heading: 0.0, turbulence: 0.0 }, 1)
+  expect is_near(wind.at(vector(1.0, 0.08, 1.0)), vector(3.0, 0.0, 0.0))
+}
