@@ -2,7 +2,7 @@
 import ./cloth { Cut }
 import ./line { Line }
 import ./peg { Strength }
-import ./scene { Scene, SheetPlan }
+import ./scene { Centimeters, Scene, SheetPlan }
 import ./sheet { Sheet, gather, peg_gaps, steps_per_second }
 import ./wind { Wind }
 
@@ -14,10 +14,13 @@ pub fn meters(centimeters: Int) -> F64 { F64(centimeters) / 100.0 }
 // Cells are about 5 cm across, and larger on a sheet of over 2 m.
 fn cells_along(length_cm: Int) -> Int { length_cm.ceil_div(5).clamp(4, 40) }
 
-fn cut_for(plan: SheetPlan) -> Cut {
+fn cut_for(plan: SheetPlan, line_height_cm: Centimeters) -> Cut {
   // There's a free column between any two pegs. Without one the slack couldn't fold, and it would
   // push them apart like a rod.
   claim result.columns >= 2 * (plan.pegs.size - 1)
+
+  // A cell is at most half as tall as the line, or it could wedge between a peg and the ground.
+  claim result.rows * line_height_cm >= 2 * plan.height_cm
 
   gaps = peg_gaps(plan.pegs.size)
   (width, height) = (meters(plan.width_cm), meters(plan.height_cm))
@@ -26,7 +29,7 @@ fn cut_for(plan: SheetPlan) -> Cut {
     height,
     mass: width * height * plan.weight_gsm / 1000.0,
     columns: max(cells_along(plan.width_cm), 2 * gaps).round_up(gaps),
-    rows: cells_along(plan.height_cm),
+    rows: max(cells_along(plan.height_cm), (2 * plan.height_cm).ceil_div(line_height_cm)),
   }
 }
 
@@ -78,7 +81,8 @@ pub fn Garden.new(scene: Scene) -> Garden {
   line = Line { length, height: meters(scene.line_height_cm) }
   var sheets = List<Sheet>(), left = spacing
   for plan in scene.sheets {
-    sheets.push(Sheet.hang(line, left, cut_for(plan), plan.pegs, scene.overload_steps))
+    cut = cut_for(plan, scene.line_height_cm)
+    sheets.push(Sheet.hang(line, left, cut, plan.pegs, scene.overload_steps))
     left += room_for(plan)
   }
 

@@ -24,7 +24,7 @@ test "sheets hang in order between the posts, pegged at both corners" (
 }
 
 test "a square meter weighs what the scene says" {
-  expect cut_for(SheetPlan { ..plan(200, 2), height_cm: 50, weight_gsm: 180.0 }).mass == 0.18
+  expect cut_for(SheetPlan { ..plan(200, 2), height_cm: 50, weight_gsm: 180.0 }, 210).mass == 0.18
 }
 
 test "any wind leaves any small sheet finite, and above the ground" (
@@ -170,4 +170,12 @@ test "sheets take up 90% of their width, 30 cm apart, on evenly spaced pegs" {
   places = garden.sheets.map(sheet => sheet.fastenings.map(fastening => fastening.x.round_to(6)))
   expect places == [[0.3, 0.6, 0.9, 1.2], [1.5], [1.98, 2.43]]
   expect garden.line.length.is_near(2.73, 1e-9)
+}
+
+// These once had cells taller than the line, and loads of over 100 times their weight.
+test "a long sheet on a very low line doesn't wedge between its pegs and the ground" {
+  (sheet, line_height_cm) =
+    each((pegged(12, 676, 3), 12), (pegged(43, 944, 9), 18), (pegged(25, 697, 6), 14))
+  var garden = in_still_air([sheet], line_height_cm)
+  expect mean_loads(edit garden, 300).sum() < 0.2 * weight(sheet)
 }
