@@ -15,6 +15,8 @@
 5. The stripes stay where they were woven, however the cloth moves.
 6. No cloth sinks below the ground.
 7. The same scene and seed give the same frames, and a timeline that agrees with them.
+8. The way that a sheet is hung doesn't load its pegs: the cloth between two of them is slack, and
+   has room to fold.
 
 ## Other rules that a user would notice
 - Cloth collides only with the ground. It passes through itself, other sheets, the posts and the line.
@@ -23,6 +25,10 @@
   the line is high trails on the ground.
 - A lone peg holds the left corner, and its sheet swings down as the run begins.
 - Sheets start at rest, and the breeze is already blowing. No load counts before the first step.
+- A shallow sheet with meters between its pegs is still sagging as the run begins, which can give
+  them a brief peak of several times its weight.
+- Cloth resists being bent within a few centimeters. A closely pegged sheet that touches the ground
+  under a line of about 15 cm can press on its pegs with some five times its weight.
 - A gust builds for the first quarter of its time, and dies away in the last. It takes the place of
   the breeze, and gusts that overlap are averaged. They can be listed in any order.
 - The wind is weaker near the ground, which drags on cloth that slides over it.
