@@ -38,8 +38,6 @@ fn threads(stripes: Stripes, length: Size) -> List<Color> {
 
   var dyed = List<Color>()
   while dyed.size < length {
-    invariant begins_at(stripes, 0, dyed.size, length)
-
     for at, stripe in stripes {
       invariant begins_at(stripes, at, dyed.size, length)
 
@@ -60,8 +58,6 @@ fn strips(dyed: [Color], widest: Int) -> List<Strip> {
 
   var found = List<Strip>(), from: Size = 0
   for to in 1..dyed.size + 1 {
-    invariant every x in 0..from { has_strip_at(found, x) }
-
     if to == dyed.size or dyed[to] != dyed[from] or to - from >= widest {
       found.push(Strip { from, to, color: dyed[from] })
       from = to

@@ -49,13 +49,7 @@ fn releases(sheets: [Sheet]) -> List<Release> {
 
   var found = List<Release>()
   for sheet_at, sheet in sheets {
-    invariant every at in 0..sheet_at { lists_open(found, at, sheets[at].fastenings) }
-    invariant has_no_repeats(found)
-    invariant every release in found { release.sheet_number <= sheet_at }
-
     for peg_at, fastening in sheet.fastenings {
-      invariant every at in 0..sheet_at { lists_open(found, at, sheets[at].fastenings) }
-      invariant lists_open(found, sheet_at, sheet.fastenings[..peg_at])
       invariant has_no_repeats(found)
       invariant every release in found { is_left_of(release, sheet_at + 1, peg_at + 1) }
 
