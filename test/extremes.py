@@ -1,7 +1,10 @@
 #!/usr/bin/env python3
 # Every combination of the ends of a sheet's ranges, in a hurricane that blows along, down and then
 # up. The program panics if the motion stops being finite.
-import itertools, json, os, pathlib, subprocess
+import itertools, json, os, pathlib, subprocess, sys
+
+# More pegs need a finer mesh, so slow/extremes.sh tries the most that there can be.
+peg_limit = int(sys.argv[1]) if len(sys.argv) > 1 else 21
 
 wind = {
     "breeze": 50,
@@ -13,7 +16,7 @@ wind = {
 for width, height, weight, line_height in itertools.product(
     (10, 1000), (10, 1000), (20, 2000), (10, 1000)
 ):
-    most = width // 5 + 1
+    most = min(width // 5 + 1, peg_limit)
     sheets = [{"width_cm": width, "height_cm": height, "weight_gsm": weight, "pegs": pegs}
               for pegs in ([1e300], [1e300] * most, [1e-300] * 2)]
     scene = {"seconds": 0.8, "line_height_cm": line_height, "wind": wind, "sheets": sheets}
