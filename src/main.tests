@@ -1,4 +1,5 @@
 // These tests run the real main on a simulated machine.
+import tasks
 import server/scenarios { CommandResult, read_file, run_command, write_file }
 
 // Two handkerchiefs, of which the second has pegs that can't bear its weight.
@@ -122,9 +123,8 @@ fn saved_run(folder: Str) -> List<Text?> {
 
 test "whatever fails, a folder that has a timeline holds one whole run" with scenarios {
   with_tool(() => {
-    quick = sample.replace("second\": 12", "second\": 100").replace(": 60", ": 8")
-    write_file("old.json", quick.replace("0.25", "0.02").replace("red", "blue"))
-    write_file("new.json", quick.replace("0.25", "0.01"))
+    write_file("old.json", brief(2, "blue"))
+    write_file("new.json", brief(1, "red"))
     expect run_command("old.json --out shot").exit_code == 0
     expect run_command("new.json --out whole").exit_code == 0
     (earlier, whole) = (saved_run("shot"), saved_run("whole"))
@@ -139,5 +139,25 @@ test "saving frames doesn't change what's printed" with scenarios {
   with_tool(() => {
     write_file("late.json", sample.replace(": 60", ": {each(150, 151)}"))  // The last step is 150.
     expect run_command("late.json") == run_command("late.json --out shot")
+  })
+}
+
+// A scene of only a few frames, in which both of the weak pegs fail by the third.
+fn brief(last_frame: Int, color: Str) -> Text {
+  quick = sample.replace("second\": 12", "second\": 100").replace(": 60", ": 8")
+  quick.replace("0.25", "0.0{last_frame}").replace("red", color)
+}
+
+test "two runs that are started together don't mix their frames" with scenarios {
+  with_tool(() => {
+    write_file("long.json", brief(2, "blue"))
+    write_file("short.json", brief(1, "red"))
+    names = ["long", "short"]
+    for name in names {
+      expect run_command("{name}.json --out {name}").exit_code == 0
+    }
+
+    expect tasks.map(names, name => run_command("{name}.json --out shot").exit_code) == [0, 0]
+    expect names.any(name => saved_run(name) == saved_run("shot"))
   })
 }
