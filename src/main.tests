@@ -1,6 +1,6 @@
 // These tests run the real main on a simulated machine.
 import tasks
-import server/scenarios { CommandResult, read_file, run_command, write_file }
+import server/scenarios { CommandResult, check_concurrent, read_file, run_command, write_file }
 
 // Two handkerchiefs, of which the second has pegs that can't bear its weight.
 const sample = """
@@ -159,5 +159,14 @@ test "two runs that are started together don't mix their frames" with scenarios 
 
     expect tasks.map(names, name => run_command("{name}.json --out shot").exit_code) == [0, 0]
     expect names.any(name => saved_run(name) == saved_run("shot"))
+  })
+}
+
+test "wherever one run has got to, another acts as if it came before or after" with scenarios {
+  with_tool(() => {
+    (first, second) = each((2, 0), (0, 2), (1, 1))
+    write_file("first.json", brief(first, "blue"))
+    write_file("second.json", brief(second, "red"))
+    check_concurrent("first.json --out shot", "second.json --out shot")
   })
 }
