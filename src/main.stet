@@ -5,7 +5,7 @@ import ./garden { Garden, is_at_step }
 import ./picture { Stage }
 import ./scene { Scene, step_of_frame }
 import ./sheet { Sheet }
-import ./shot
+import ./shot { Shot }
 import ./timeline
 
 // Blows wind at sheets on a washing line, and prints what became of each peg.
@@ -32,7 +32,7 @@ fn read_scene(options: Options) -> Scene {
   Scene { ..written, seed: options.seed else written.seed }
 }
 
-fn film(plan: Scene, edit garden: Garden, folder: Path) {
+fn film(plan: Scene, edit garden: Garden, output: Shot) {
   proved require identical(garden.scene, plan) and garden.steps_taken == 0
 
   claim identical(garden.scene, plan)
@@ -43,8 +43,8 @@ fn film(plan: Scene, edit garden: Garden, folder: Path) {
   }
 
   // Frames are saved in order, and each is drawn at its own step.
-  claim before shot.save_frame(_, number, _, svg) {
-    number == shot.save_frame.calls.size
+  claim before Shot.save_frame(_, number, _, svg) {
+    number == Shot.save_frame.calls.size
       and last Stage.frame(_, drawn) returned picture
       and picture == svg
       and identical(drawn.scene, plan)
@@ -52,8 +52,8 @@ fn film(plan: Scene, edit garden: Garden, folder: Path) {
   }
 
   // The timeline is saved only once every frame has been.
-  claim before shot.save_timeline(_, _) {
-    shot.save_frame.calls.size == plan.last_frame() + 1 and shot.save_frame never failed
+  claim before Shot.save_timeline(_, _) {
+    Shot.save_frame.calls.size == plan.last_frame() + 1 and Shot.save_frame never failed
   }
 
   stage = Stage(plan, garden.line)
@@ -61,10 +61,10 @@ fn film(plan: Scene, edit garden: Garden, folder: Path) {
     invariant garden.steps_taken <= step_of_frame(frame, plan.frames_per_second)
 
     garden.advance_to(step_of_frame(frame, plan.frames_per_second))
-    shot.save_frame(folder, frame, plan.last_frame(), stage.frame(garden))
+    output.save_frame(frame, plan.last_frame(), stage.frame(garden))
   }
 
-  shot.save_timeline(folder, timeline.csv(garden.sheets, plan.frames_per_second))
+  output.save_timeline(timeline.csv(garden.sheets, plan.frames_per_second))
 }
 
 spec fn are_at_step(sheets: [Sheet], plan: Scene, step: Int) -> Bool {
@@ -83,8 +83,7 @@ fn animate(plan: Scene, options: Options) {
 
   var garden = Garden(plan)
   if options.out is some(folder) {
-    shot.prepare(folder.path(), options.scene.path())
-    film(plan, edit garden, folder.path())
+    film(plan, edit garden, shot.prepare(folder.path(), options.scene.path()))
   } else {
     garden.advance_to(plan.last_step())
   }

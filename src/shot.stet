@@ -14,10 +14,14 @@ fn is_frame_name(name: Str) -> Bool {
   number.size >= 4 and number.bytes.all(byte => byte.is_digit())
 }
 
+// A folder that's ready for a run. Any other run waits until this is dropped.
+pub type Shot { folder: Path, lock: io.Lock }
+
 // Removes an earlier run, whose last frames would otherwise be taken for the end of this one. The
 // timeline is removed first and saved last, so a folder that has one holds a whole run.
-pub fn prepare(folder: Path, scene_file: Path) {
+pub fn prepare(folder: Path, scene_file: Path) -> Shot {
   io.make_folders(folder)
+  lock = io.lock("{folder}/")
   var names = io.list_names(folder).filter(name => is_frame_name(name))
   if io.exists("{folder}/{timeline_name}") { names.insert(0, timeline_name) }
   for name in names {
@@ -27,13 +31,14 @@ pub fn prepare(folder: Path, scene_file: Path) {
   }
 
   for name in names { io.remove("{folder}/{name}") }
+  Shot { folder, lock }
 }
 
-pub fn save_frame(folder: Path, frame: Int, last_frame: Int, svg: Str) {
-  io.save("{folder}/{frame_name(frame, last_frame)}", svg)
+pub fn Shot.save_frame(self, frame: Int, last_frame: Int, svg: Str) {
+  io.save("{@folder}/{frame_name(frame, last_frame)}", svg)
 }
 
-pub fn save_timeline(folder: Path, csv: Str) { io.save("{folder}/{timeline_name}", csv) }
+pub fn Shot.save_timeline(self, csv: Str) { io.save("{@folder}/{timeline_name}", csv) }
 
 expect frame_name(7, 9999) == "frame-0007.svg" and frame_name(7, 10_000) == "frame-00007.svg"
 
