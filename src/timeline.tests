@@ -73,3 +73,11 @@ test "in a gale, each row agrees with a count of the loads that its peg was seen
   expect open.size == 5
   expect csv(garden.sheets, 60).cut('\n').1 == expected.join("")
 }
+
+test "the load of a light handkerchief isn't reported as nothing" {
+  light = SheetPlan { width_cm: 10, height_cm: 10, weight_gsm: 20.0, pegs: [0.0005, 0.0005] }
+  var garden = Garden(Scene { seconds: 1.0, wind: Forecast { breeze: 0.0 }, sheets: [light] })
+  garden.advance_to(30)
+  text = csv(garden.sheets, 24)
+  expect text.lines()[1].split(',').get(6)?.to_float() is some(peak) and peak > 0.0005
+}
