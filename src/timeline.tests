@@ -1,7 +1,7 @@
 import ./garden { Garden }
 import ./peg { Strength }
-import ./scene { Scene, SheetPlan }
-import ./wind { Forecast }
+import ./scene { GramsPerSquareMeter, Scene, SheetPlan }
+import ./wind { Forecast, Speed }
 
 table Grip | strength: Strength {
   flimsy   | 0.001
@@ -80,4 +80,21 @@ test "the load of a light handkerchief isn't reported as nothing" {
   garden.advance_to(30)
   text = csv(garden.sheets, 24)
   expect text.lines()[1].split(',').get(6)?.to_float() is some(peak) and peak > 0.0005
+}
+
+test "every peak load that's reported is right to half a percent" (
+  weight_gsm: GramsPerSquareMeter,
+  breeze: Speed,
+) {
+  sheet = SheetPlan { width_cm: 10, height_cm: 20, weight_gsm, pegs: [1e-9, 1e-9, 1e-9] }
+  var garden = Garden(Scene { seconds: 1.0, wind: Forecast { breeze }, sheets: [sheet] })
+  garden.advance_to(30)
+  (saved, printed) = (csv(garden.sheets, 24), summary(garden.sheets, 24))
+  for at, fastening in garden.sheets[0].fastenings {
+    in_timeline = try saved.lines()[at + 1].split(',').get(6)
+    in_summary = try printed.lines()[at + 1].words().get(7)
+    for number in [in_timeline, in_summary] {
+      expect ((try number.to_float()) / fastening.peg.peak_load).is_near(1.0, 0.005)
+    }
+  }
 }
