@@ -40,3 +40,4 @@
 - A run removes `timeline.csv` and files named like `frame-0123.svg` from its folder, and no others.
   It refuses if the scene is one of them. The timeline is saved last, so an unfinished run has none.
 - Runs that save to the same folder take turns: one waits for the other, and then replaces it.
+- A peak load has two decimal places, and under 1 N, three significant digits.

@@ -61,6 +61,12 @@ fn releases(sheets: [Sheet]) -> List<Release> {
   found.sorted_by(release => release.peg.steps_held)
 }
 
+// Two decimal places, or more if it takes more to show three significant digits.
+fn newtons(load: F64) -> Text {
+  if load == 0.0 { return "0.00" }
+  load.to_fixed((2.0 - load.log10().floor()).to_int_clamped(2, 100))
+}
+
 // One row for each peg that failed. Every cell is a number, so none needs quotes.
 pub fn csv(sheets: [Sheet], rate: FrameRate) -> Text {
   var text = "seconds,step,frame,sheet,peg,strength_n,peak_load_n,pegs_left\n"
@@ -70,7 +76,7 @@ pub fn csv(sheets: [Sheet], rate: FrameRate) -> Text {
     pegs_left[release.sheet_number - 1] -= 1
     text.add("{seconds_at(step).to_fixed(3)},{step},{frame_of_step(step, rate)},")
     text.add("{release.sheet_number},{release.peg_number},")
-    text.add("{peg.strength},{peg.peak_load.to_fixed(2)},{pegs_left[release.sheet_number - 1]}\n")
+    text.add("{peg.strength},{newtons(peg.peak_load)},{pegs_left[release.sheet_number - 1]}\n")
   }
 
   text
@@ -85,7 +91,7 @@ pub fn summary(sheets: [Sheet], rate: FrameRate) -> Text {
     for peg_at, fastening in sheet.fastenings {
       peg = fastening.peg
       text.add(
-        "  peg {peg_at + 1}: strength {peg.strength} N, peak load {peg.peak_load.to_fixed(2)} N, "
+        "  peg {peg_at + 1}: strength {peg.strength} N, peak load {newtons(peg.peak_load)} N, "
       )
       if peg.is_holding() {
         text.add("held\n")

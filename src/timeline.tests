@@ -98,3 +98,11 @@ test "every peak load that's reported is right to half a percent" (
     }
   }
 }
+
+test newtons {
+  0.0      => "0.00"
+  0.001234 => "0.00123"
+  0.5      => "0.500"
+  1.0      => "1.00"
+  1234.567 => "1234.57"
+}
