@@ -238,3 +238,18 @@ test "a peg springs from the line at the step when it lets go" {
   expect not fastening.peg.is_holding()
   expect still.colors_at([anchor - arm, anchor + arm]) == [peg_color]
 }
+
+// Whether a patch has a corner within a centimeter of this point, where a peg would cover it.
+fn Still.has_cloth_at(self, point: Vector) -> Bool {
+  spot = @spot(point)
+  @shapes.any(shape => {
+    shape.is_filled
+      and shape.corners.any(((x, y)) => (x - spot.x).hypot(y - spot.y) < spot.pixels(0.01))
+  })
+}
+
+test "a wide sheet that hangs by its middle peg is drawn touching it" {
+  wide = SheetPlan { width_cm: 1000, height_cm: 20, pegs: [1e-6, 1e9, 1e-6] }
+  still = Still(Scene { seconds: 1.0, line_height_cm: 600, sheets: [wide] }, 600)
+  expect still.has_cloth_at(still.garden.line.point_at(still.garden.line.length / 2.0))
+}
