@@ -253,3 +253,22 @@ test "a wide sheet that hangs by its middle peg is drawn touching it" {
   still = Still(Scene { seconds: 1.0, line_height_cm: 600, sheets: [wide] }, 600)
   expect still.has_cloth_at(still.garden.line.point_at(still.garden.line.length / 2.0))
 }
+
+type PegCount = Int where 1 <= it <= 12
+
+test "cloth is drawn under every peg that holds, whatever its width and stripes" (
+  width_cm: Centimeters,
+  stripe_cm: Centimeters,
+  weave: Weave,
+  peg_count: PegCount,
+) {
+  plan = SheetPlan {
+    ..woven(width_cm, 10, weave, [("red", stripe_cm), ("blue", 3)]),
+    pegs: List.filled(min(peg_count, 1 + width_cm / 5), 1e9),
+  }
+
+  still = Still(Scene { seconds: 1.0, sheets: [plan] }, 30)
+  for fastening in still.garden.sheets[0].fastenings {
+    expect still.has_cloth_at(still.garden.line.point_at(fastening.x))
+  }
+}
