@@ -50,15 +50,15 @@ fn threads(stripes: Stripes, length: Size) -> List<Color> {
 
 data Strip { from: Size, to: Size, color: Color }
 
-// Gathers threads of one color into strips of at most `widest`.
-fn strips(dyed: [Color], widest: Int) -> List<Strip> {
+// Gathers threads of one color into strips of at most `widest`, none of which spans a crease.
+fn strips(dyed: [Color], widest: Int, creases: [Int]) -> List<Strip> {
   // The strips run from edge to edge with no gap or overlap, and none crosses into another stripe.
   claim covers(result, dyed, dyed.size)
   claim every x in 0..dyed.size { has_strip_at(result, x) }
 
   var found = List<Strip>(), from: Size = 0
   for to in 1..dyed.size + 1 {
-    if to == dyed.size or dyed[to] != dyed[from] or to - from >= widest {
+    if to == dyed.size or dyed[to] != dyed[from] or to - from >= widest or creases.has(to) {
       found.push(Strip { from, to, color: dyed[from] })
       from = to
     }
@@ -88,13 +88,13 @@ spec fn is_dyed(stripes: Stripes, from: Int, to: Int, color: Color) -> Bool {
 
 // Patches are small enough to shade smoothly. That's 4 cm, but a very small sheet may be seen from
 // close by, and a very large one is seen from further off.
-fn strips_along(stripes: Stripes, length: Size) -> List<Strip> {
+fn strips_along(stripes: Stripes, length: Size, creases: [Int]) -> List<Strip> {
   claim every x in 0..length { has_strip_at(result, x) }
   claim every strip in result {
     strip.from < strip.to <= length and is_dyed(stripes, strip.from, strip.to, strip.color)
   }
 
-  strips(threads(stripes, length), max(min(4, length.ceil_div(20)), length.ceil_div(60)))
+  strips(threads(stripes, length), max(min(4, length.ceil_div(20)), length.ceil_div(60)), creases)
 }
 
 fn blend(a: Color, b: Color) -> Color {
@@ -146,13 +146,21 @@ pub spec fn has_no_holes(found: [Patch], width: Int, height: Int) -> Bool {
   }
 }
 
-pub fn patches(stripes: Stripes, weave: Weave, width: Size, height: Size) -> List<Patch> {
+// A patch is drawn with straight edges, so the cloth is also cut at `creases`: the distances from
+// its left edge at which it can be pinched.
+pub fn patches(
+  stripes: Stripes,
+  weave: Weave,
+  width: Size,
+  height: Size,
+  creases: [Int] = [],
+) -> List<Patch> {
   claim is_woven(result, stripes, weave, width, height)
   claim has_no_holes(result, width, height)
 
   plain: Stripes = [stripes[0]]
-  columns = strips_along(if weave is :horizontal { plain } else { stripes }, width)
-  rows = strips_along(if weave is :vertical { plain } else { stripes }, height)
+  columns = strips_along(if weave is :horizontal { plain } else { stripes }, width, creases)
+  rows = strips_along(if weave is :vertical { plain } else { stripes }, height, [])
   found = rows.flat_map(row => columns.map(column => crossing(column, row, weave)))
   prove every row in rows {
     every column in columns { found.has(crossing(column, row, weave)) }

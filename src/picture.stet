@@ -9,9 +9,9 @@ import ./fabric
 import ./garden { Garden, seconds_at }
 import ./line { Line }
 import ./pattern { Patch, has_no_holes, is_woven }
-import ./scene { Scene }
+import ./scene { Scene, SheetPlan }
 import ./scenery { Scenery }
-import ./sheet { Fastening }
+import ./sheet { Fastening, peg_gaps }
 import ./space { Vector, vector }
 
 const post_color = colors.rgb(122, 90, 62)
@@ -20,6 +20,12 @@ const peg_color = colors.rgb(206, 146, 72)
 
 // What stays the same from frame to frame.
 pub type Stage { camera: Camera, scenery: Scenery, patterns: List<List<Patch>> }
+
+// How far each peg is from the sheet's left edge, to the nearest centimeter.
+fn peg_places(plan: SheetPlan) -> List<Int> {
+  gaps = peg_gaps(plan.pegs.size)
+  List.filled_by(plan.pegs.size, at => (at * plan.width_cm + gaps / 2) / gaps)
+}
 
 pub fn Stage.new(scene: Scene, line: Line) -> Stage {
   claim result.patterns.size == scene.sheets.size
@@ -32,7 +38,13 @@ pub fn Stage.new(scene: Scene, line: Line) -> Stage {
     camera: Camera(scene.camera, line),
     scenery: Scenery(line),
     patterns: scene.sheets.map(
-      plan => pattern.patches(plan.stripes, plan.weave, plan.width_cm, plan.height_cm)
+      plan => pattern.patches(
+        plan.stripes,
+        plan.weave,
+        plan.width_cm,
+        plan.height_cm,
+        peg_places(plan),
+      )
     ),
   }
 }
