@@ -1,5 +1,5 @@
 import ./scene { Centimeters, GramsPerSquareMeter }
-import ./wind { Forecast, Gust }
+import ./wind { Forecast, Gust, Speed }
 
 fn plan(width_cm: Centimeters, peg_count: Int) -> SheetPlan {
   SheetPlan { width_cm, height_cm: 20, pegs: List.filled(peg_count, 1000.0) }
@@ -178,4 +178,16 @@ test "a long sheet on a very low line doesn't wedge between its pegs and the gro
     each((pegged(12, 676, 3), 12), (pegged(43, 944, 9), 18), (pegged(25, 697, 6), 14))
   var garden = in_still_air([sheet], line_height_cm)
   expect mean_loads(edit garden, 300).sum() < 0.2 * weight(sheet)
+}
+
+// Each peg's mean load, as a steady wind first strikes the sheet face on.
+fn loads_face_on(sheet: SheetPlan, breeze: Speed) -> List<F64> {
+  wind = Forecast { breeze, heading: 90.0, turbulence: 0.0 }
+  var garden = Garden(Scene { seconds: 1.0, wind, sheets: [sheet] })
+  mean_loads(edit garden, 150)
+}
+
+test "a gale that meets a sheet face on loads both corners alike" {
+  loads = loads_face_on(SheetPlan { ..pegged(60, 150, 7), weight_gsm: 20.0 }, 50.0)
+  expect (loads[0] / loads[6]).is_near(1.0, 0.1)
 }
