@@ -191,3 +191,21 @@ test "a gale that meets a sheet face on loads both corners alike" {
   loads = loads_face_on(SheetPlan { ..pegged(60, 150, 7), weight_gsm: 20.0 }, 50.0)
   expect (loads[0] / loads[6]).is_near(1.0, 0.1)
 }
+
+// These sizes keep the tests quick.
+type Width = Int where 10 <= it <= 60
+type Drop = Int where 10 <= it <= 190
+
+// In less wind, a peg's share depends more on which way the slack beside it happens to fold.
+type Gale = F64 where 30.0 <= it <= 50.0
+
+test "no peg in a face-on gale bears much more than its mirror image" (
+  width_cm: Width,
+  height_cm: Drop,
+  extra_pegs: u8,
+  breeze: Gale,
+) {
+  sheet = pegged(width_cm, height_cm, 2 + Int(extra_pegs) % (width_cm / 5))
+  loads = loads_face_on(SheetPlan { ..sheet, weight_gsm: 20.0 }, breeze)
+  expect every at, load in loads { load < 1.3 * loads[loads.size - 1 - at] }
+}
