@@ -94,14 +94,18 @@ fn hold(edit nodes: [Node], fastenings: [Fastening], line: Line, edit strayed: [
   }
 }
 
-// For each column of nodes, the nearest peg that still holds.
+// For each column of nodes, the nearest peg that still holds. A column that's midway between two
+// has none, and is held by its neighbors, so that the two pegs share its load.
 fn nearest_pegs(cut: Cut, fastenings: [Fastening]) -> List<Int?> {
   holding =
     List.filled_by(fastenings.size, at => Int(at)).filter(at => fastenings[at].peg.is_holding())
-  List.filled_by(
-    cut.columns + 1,
-    column => holding.min_by(at => (fastenings[at].node - column).abs()),
-  )
+  List.filled_by(cut.columns + 1, column => {
+    passed = holding.partition_point(at => fastenings[at].node < column)
+    left = holding.get(passed - 1) else return holding.first()
+    right = holding.get(passed) else return left
+    (to_left, to_right) = (column - fastenings[left].node, fastenings[right].node - column)
+    if to_left < to_right { left } else if to_right < to_left { right } else { none }
+  })
 }
 
 // In a gale the links alone give too much. This draws back any node that's out of a peg's reach,
