@@ -209,3 +209,11 @@ test "no peg in a face-on gale bears much more than its mirror image" (
   loads = loads_face_on(SheetPlan { ..sheet, weight_gsm: 20.0 }, breeze)
   expect every at, load in loads { load < 1.3 * loads[loads.size - 1 - at] }
 }
+
+test "in still air, two pegs hold a sheet that either could bear alone" {
+  (sheet, line_height_cm) = each((pegged(300, 30, 2), 210), (pegged(227, 123, 2), 894))
+  var garden =
+    in_still_air([SheetPlan { ..sheet, pegs: [weight(sheet), weight(sheet)] }], line_height_cm)
+  garden.advance_to(600)
+  expect garden.sheets[0].pegs_left() == 2
+}
