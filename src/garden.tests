@@ -193,14 +193,14 @@ test "a gale that meets a sheet face on loads both corners alike" {
 }
 
 // These sizes keep the tests quick.
-type Width = Int where 10 <= it <= 60
+type Short = Int where 10 <= it <= 60
 type Drop = Int where 10 <= it <= 190
 
 // In less wind, a peg's share depends more on which way the slack beside it happens to fold.
 type Gale = F64 where 30.0 <= it <= 50.0
 
 test "no peg in a face-on gale bears much more than its mirror image" (
-  width_cm: Width,
+  width_cm: Short,
   height_cm: Drop,
   extra_pegs: u8,
   breeze: Gale,
@@ -216,4 +216,19 @@ test "in still air, two pegs hold a sheet that either could bear alone" {
     in_still_air([SheetPlan { ..sheet, pegs: [weight(sheet), weight(sheet)] }], line_height_cm)
   garden.advance_to(600)
   expect garden.sheets[0].pegs_left() == 2
+}
+
+type PegCount = Int where 1 <= it <= 6
+
+// Slack that's pressed between close pegs can still pop over, so the load isn't quite constant.
+test "in still air, a new sheet's load never changes by as much as its weight" (
+  width_cm: Centimeters,
+  height_cm: Short,
+  peg_count: PegCount,
+  line_height_cm: Centimeters,
+) {
+  sheet = pegged(width_cm, height_cm, min(peg_count, 1 + width_cm / 5))
+  var garden = in_still_air([sheet], line_height_cm)
+  totals = List.filled_by(300, _ => mean_loads(edit garden, 1).sum() / weight(sheet))
+  expect (try totals.max()) - (try totals.min()) < 1.0
 }
