@@ -23,10 +23,9 @@
 - The line sags by a twentieth of its height, or a tenth of its length if that's less. It doesn't sway.
 - A sheet takes up 90% of its width on the line, with 30 cm between sheets. One that's longer than
   the line is high trails on the ground.
-- A lone peg holds the left corner, and its sheet swings down as the run begins.
-- Sheets start at rest, and the breeze is already blowing. No load counts before the first step.
-- A shallow sheet with meters between its pegs is still sagging as the run begins, which can give
-  them a brief peak of several times its weight.
+- A lone peg holds the left corner, and its sheet hangs from it.
+- Before the run, each sheet settles in still air until it's at rest, or for ten simulated seconds.
+  No load counts before the first step.
 - Cloth resists being bent within a few centimeters. A closely pegged sheet that touches the ground
   under a line of about 15 cm can press on its pegs with some five times its weight.
 - A gust builds for the first quarter of its time, and dies away in the last. It takes the place of

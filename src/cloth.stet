@@ -91,6 +91,12 @@ pub fn Cloth.normal(self, column: Int, row: Int) -> Vector {
   across.cross(down).normalize_or_zero()
 }
 
+// The root mean square of the nodes' speeds, in meters a second.
+pub fn Cloth.speed(self) -> F64 {
+  squares = @nodes.sum(node => (node.position - node.previous).length_squared())
+  (squares / F64(@nodes.size)).sqrt() / tick_seconds
+}
+
 // Samples the air at each node. `air_at` gives its velocity at a point.
 pub fn Cloth.drafts(self, air_at: fn(Vector) -> Vector) -> List<Draft> {
   exposure = 0.5 * air_density * @cut.width * @cut.height / @cut.mass * tick_seconds

@@ -25,17 +25,17 @@ test "it prints what became of each peg, and saves the timeline" with scenarios 
   with_tool(() => {
     summary = """
       sheet 1 stayed on the line
-        peg 1: strength 50 N, peak load 0.0363 N, held
-        peg 2: strength 50 N, peak load 0.0398 N, held
+        peg 1: strength 50 N, peak load 0.0377 N, held
+        peg 2: strength 50 N, peak load 0.0411 N, held
       sheet 2 tore free
-        peg 1: strength 0.000001 N, peak load 0.0175 N, let go at 0.100 s (frame 2)
-        peg 2: strength 0.000001 N, peak load 0.0204 N, let go at 0.100 s (frame 2)
+        peg 1: strength 0.000001 N, peak load 0.0178 N, let go at 0.100 s (frame 2)
+        peg 2: strength 0.000001 N, peak load 0.0210 N, let go at 0.100 s (frame 2)
       """
 
     rows = """
       seconds,step,frame,sheet,peg,strength_n,peak_load_n,pegs_left
-      0.100,60,2,2,1,0.000001,0.0175,1
-      0.100,60,2,2,2,0.000001,0.0204,0
+      0.100,60,2,2,1,0.000001,0.0178,1
+      0.100,60,2,2,2,0.000001,0.0210,0
       """
 
     expect run_command("scene.json --out shot") == CommandResult { stdout: "{summary}\n" }

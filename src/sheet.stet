@@ -19,6 +19,12 @@ const ground_friction = 0.6
 // No node gets further from its nearest peg than this times their distance on the flat cloth.
 const greatest_stretch = 1.1
 
+// Newly hung cloth has settled once a whole swing stays under this many meters a second. It's given
+// ten seconds at most.
+const settled_speed = 0.005
+const ticks_per_settling_round = ticks_per_second / 120
+const most_settling_rounds = 10 * ticks_per_second / ticks_per_settling_round
+
 // A peg, with the node that it grips and its place on the line.
 pub data Fastening { peg: Peg, node: Size, x: F64, load: F64 = 0.0 }
 
@@ -166,8 +172,9 @@ fn run_ticks(
   strayed
 }
 
-// Lets newly hung cloth ease into shape in still air, so that the run doesn't begin with a jolt
-// that could open a peg.
+// Lets newly hung cloth find its shape in still air, so that the run doesn't begin with a jolt that
+// could open a peg. A swing is fastest at its lowest, so the cloth is stopped whenever it begins to
+// slow, until it hardly swings at all (kinetic damping).
 fn settle(edit cloth: Cloth, fastenings: [Fastening], line: Line) {
   proved require are_apart(fastenings, cloth.nodes.size)
 
@@ -175,11 +182,20 @@ fn settle(edit cloth: Cloth, fastenings: [Fastening], line: Line) {
   claim is_above_ground(cloth.nodes) and is_pegged(cloth.nodes, fastenings, line)
 
   still_air = cloth.drafts(_ => vector(0.0, 0.0, 0.0))
-  for done in 0..12 {
+  var top_speed = 0.0
+  for done in 0..most_settling_rounds {
     invariant done == 0 or is_above_ground(cloth.nodes) and is_pegged(cloth.nodes, fastenings, line)
 
-    _ = run_ticks(edit cloth, still_air, fastenings, line, ticks_per_second / 30)
+    _ = run_ticks(edit cloth, still_air, fastenings, line, ticks_per_settling_round)
+    speed = cloth.speed()
+    if speed > top_speed and done + 1 < most_settling_rounds {
+      top_speed = speed
+      continue
+    }
+
     for edit node in cloth.nodes { node.previous = node.position }
+    if top_speed < settled_speed { break }
+    top_speed = 0.0
   }
 }
 

@@ -129,14 +129,16 @@ test "in any wind, the pegs that hold feel exactly the motion that they take fro
   seed: Int,
 ) {
   cut = Cut { width: 2.0, height: 1.2, mass: 0.2, columns: 3 * peg_gaps(row.size), rows: 7 }
-  var sheet = hang(row.map(is_strong => if is_strong { unbreakable } else { 1e-9 }), cut)
+  strengths: List<Strength> = row.map(is_strong => if is_strong { unbreakable } else { 1e-9 })
+  var sheet = Sheet.hang(Line { ..washing_line, height: 4.0 }, 0.6, cut, strengths, 30)
   wind = Wind(Forecast { breeze }, seed)
   for _ in 0..60 { sheet.step(wind) }
+  expect sheet.cloth.nodes.all(node => node.position.y > 0.0)  // The ground would take some too.
   drafts = sheet.cloth.drafts(point => wind.at(point))
   var held = copy sheet.cloth, free = copy sheet.cloth
   free.tick(drafts)
   var pull = vector(0.0, 0.0, 0.0)
-  for at, strayed in run_ticks(edit held, drafts, sheet.fastenings, washing_line, 1) {
+  for at, strayed in run_ticks(edit held, drafts, sheet.fastenings, sheet.line, 1) {
     expect (strayed.length() > 0.0) == row[at]
     pull += strayed
   }

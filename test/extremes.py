@@ -2,6 +2,7 @@
 # Every combination of the ends of a sheet's ranges, in a hurricane that blows along, down and then
 # up. The program panics if the motion stops being finite.
 import itertools, json, os, pathlib, subprocess, sys
+from concurrent.futures import ThreadPoolExecutor
 
 # More pegs need a finer mesh, so slow/extremes.sh tries the most that there can be.
 peg_limit = int(sys.argv[1]) if len(sys.argv) > 1 else 21
@@ -13,18 +14,23 @@ wind = {
               for start, rise in ((0.2, -90), (0.5, 90))],
 }
 
-for width, height, weight, line_height in itertools.product(
-    (10, 1000), (10, 1000), (20, 2000), (10, 1000)
-):
+
+def check(width, height, weight, line_height):
     most = min(width // 5 + 1, peg_limit)
     sheets = [{"width_cm": width, "height_cm": height, "weight_gsm": weight, "pegs": pegs}
               for pegs in ([1e300], [1e300] * most, [1e-300] * 2)]
     scene = {"seconds": 0.8, "line_height_cm": line_height, "wind": wind, "sheets": sheets}
-    pathlib.Path("scene.json").write_text(json.dumps(scene))
-    run = subprocess.run([os.environ["PROGRAM"], "scene.json"], capture_output=True, text=True)
+    file = pathlib.Path(f"{width}-{height}-{weight}-{line_height}.json")
+    file.write_text(json.dumps(scene))
+    run = subprocess.run([os.environ["PROGRAM"], file], capture_output=True, text=True)
     case = (width, height, weight, line_height, run.stderr)
     assert run.returncode == 0, case
     assert "NaN" not in run.stdout and "Infinity" not in run.stdout, case
     assert [row for row in run.stdout.splitlines() if row.startswith("sheet")] == [
         "sheet 1 stayed on the line", "sheet 2 stayed on the line", "sheet 3 tore free"
     ], case
+
+
+cases = itertools.product((10, 1000), (10, 1000), (20, 2000), (10, 1000))
+with ThreadPoolExecutor(4) as pool:
+    list(pool.map(lambda case: check(*case), cases))
