@@ -69,3 +69,27 @@ test "each patch of a curved sheet is lit by how it faces, whichever side is see
     expect (Int(found.red()) - Int(expected.red())).abs() <= 1
   }
 }
+
+// Twice the area inside path data such as "0,0 4,0 4,3Z". Its sign is the way that it winds.
+fn signed_area(outline: Str) -> F64? {
+  var corners = List<(F64, F64)>(), area = 0.0
+  for pair in outline.trim_suffix("Z").words() {
+    (x, y) = pair.cut(',')
+    corners.push((try x.to_float(), try y?.to_float()))
+  }
+
+  for at, (x, y) in corners {
+    (next_x, next_y) = corners[(at + 1) % corners.size]
+    area += x * next_y - next_x * y
+  }
+
+  area
+}
+
+test "the two layers of a fold don't cancel each other's shadow" {
+  folded = Cloth(cut, (across, down) => vector(2.0 + across, 0.5 + 0.1 * down, (down - 0.5).abs()))
+  svg = shadow(front_view(), folded)
+  blocks = (try svg.text().split('"').get(1)).split('M').list()
+  areas = blocks[1..].filter_map(block => signed_area(block))
+  expect areas.size == 8 and areas.all(area => area * areas[0] > 0.0)
+}
