@@ -56,6 +56,10 @@ fn film(plan: Scene, edit garden: Garden, output: Shot) {
     Shot.save_frame.calls.size == plan.last_frame() + 1 and Shot.save_frame never failed
   }
 
+  // A run that succeeds has saved its timeline, just as it was written out.
+  claim before Shot.save_timeline(_, text) { last timeline.csv returned rows and rows == text }
+  claim if succeeds { Shot.save_timeline returned _ }
+
   stage = Stage(plan, garden.line)
   for frame in 0..=plan.last_frame() {
     invariant garden.steps_taken <= step_of_frame(frame, plan.frames_per_second)
@@ -80,6 +84,8 @@ fn animate(plan: Scene, options: Options) {
   claim before timeline.summary(sheets, rate) {
     are_at_step(sheets, plan, plan.last_step()) and rate == plan.frames_per_second
   }
+
+  claim if succeeds and options.out is not none { film returned _ }
 
   var garden = Garden(plan)
   if options.out is some(folder) {
