@@ -6,6 +6,13 @@
   reading, so a peg that lets go has met the other one too.
 - **Does "tears free" mean that the fabric rips?** Here it doesn't. A sheet tears free of its pegs,
   and stays in one piece.
+- **Should the cloth be limper?** Here it's stiff over a few centimeters. A closely pegged sheet
+  that reaches the ground props itself against its pegs, with up to 9 times its weight under a 10 cm
+  line, twice at 30 cm, and hardly at all from 50 cm. A third of `skew_speed` and `bend_speed` cures
+  that, but changes how every sheet drapes and flaps.
+- **Should the breeze blow before the first frame?** Here it strikes sheets that hang at rest, which
+  at 8 m/s can load a peg with twice its later peak. The alternative is a lead-in that isn't filmed,
+  so that they're already billowing.
 
 ## Rules that must always hold
 1. A peg lets go only after its load has exceeded its strength for the set number of steps.
@@ -26,13 +33,14 @@
 - A lone peg holds the left corner, and its sheet hangs from it.
 - Before the run, each sheet settles in still air until it's at rest, or for ten simulated seconds.
   No load counts before the first step.
-- Cloth resists being bent within a few centimeters. A closely pegged sheet that touches the ground
-  under a line of about 15 cm can press on its pegs with some five times its weight.
+- Pegs that are higher on the line's curve bear more. On a short line, a sheet's corner pegs can
+  carry most of its weight.
 - A gust builds for the first quarter of its time, and dies away in the last. It takes the place of
   the breeze, and gusts that overlap are averaged. They can be listed in any order.
 - The wind is weaker near the ground, which drags on cloth that slides over it.
 - The running time is rounded to a whole frame, and both the start and the end get a frame.
 - The camera doesn't move, so a sheet can fly out of the picture.
+- Patches overlap by a pixel to hide their seams, so stripes that are about that thin look uneven.
 - A failed peg is drawn springing off the line, which has no effect on the cloth.
 - A field that the scene doesn't have is an error. The ranges of sizes, weights and speeds are
   those for which the mesh is tested.
