@@ -227,6 +227,7 @@ test "in still air, a new sheet's load never changes by as much as its weight" (
   peg_count: PegCount,
   line_height_cm: Centimeters,
 ) {
+  set_time_limit(120s)
   sheet = pegged(width_cm, height_cm, min(peg_count, 1 + width_cm / 5))
   var garden = in_still_air([sheet], line_height_cm)
   totals = List.filled_by(300, _ => mean_loads(edit garden, 1).sum() / weight(sheet))

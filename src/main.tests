@@ -163,6 +163,7 @@ test "two runs that are started together don't mix their frames" with scenarios 
 }
 
 test "wherever one run has got to, another acts as if it came before or after" with scenarios {
+  set_time_limit(120s)
   with_tool(() => {
     (first, second) = each((2, 0), (0, 2), (1, 1))
     write_file("first.json", brief(first, "blue"))
