@@ -1,21 +1,13 @@
 # Notes
 
 ## Open questions about the spec
-- **Must the overloaded steps come in a row?** The spec says "for the set number of steps". Here
-  they must: one step at or under the peg's strength starts the count again. That's the stricter
-  reading, so a peg that lets go has met the other one too.
-- **Does "tears free" mean that the fabric rips?** Here it doesn't. A sheet tears free of its pegs,
-  and stays in one piece.
-- **Should the cloth be limper?** Here it's stiff over a few centimeters. A closely pegged sheet
-  that reaches the ground props itself against its pegs, with up to 9 times its weight under a 10 cm
-  line, twice at 30 cm, and hardly at all from 50 cm. A third of `skew_speed` and `bend_speed` cures
-  that, but changes how every sheet drapes and flaps.
 - **Should the breeze blow before the first frame?** Here it strikes sheets that hang at rest, which
   at 8 m/s can load a peg with twice its later peak. The alternative is a lead-in that isn't filmed,
   so that they're already billowing.
 
 ## Rules that must always hold
-1. A peg lets go only after its load has exceeded its strength for the set number of steps.
+1. A peg lets go only after its load has exceeded its strength for the set number of steps in a
+   row. One step at or under its strength starts the count again.
 2. A peg that has let go never takes hold again.
 3. While a peg holds, its bit of the sheet stays on the line.
 4. When a peg lets go, the pegs that are left take its load.
@@ -26,6 +18,9 @@
    has room to fold.
 
 ## Other rules that a user would notice
+- Fabric doesn't rip. A sheet tears free of its pegs, and stays in one piece.
+- Cloth is stiff over a few centimeters, so a closely pegged sheet that reaches the ground can prop
+  itself against its pegs.
 - Cloth collides only with the ground. It passes through itself, other sheets, the posts and the line.
 - The line sags by a twentieth of its height, or a tenth of its length if that's less. It doesn't sway.
 - A sheet takes up 90% of its width on the line, with 30 cm between sheets. One that's longer than
