@@ -233,3 +233,16 @@ test "in still air, a new sheet's load never changes by as much as its weight" (
   totals = List.filled_by(300, _ => mean_loads(edit garden, 1).sum() / weight(sheet))
   expect (try totals.max()) - (try totals.min()) < 1.0
 }
+
+test "a sheet in a steady breeze billows from frame 0, and stays on pegs that can bear it" {
+  wind = Forecast { breeze: 5.0, heading: 90.0, turbulence: 0.0 }
+  sheet = SheetPlan { width_cm: 150, height_cm: 120, pegs: [5.0, 5.0, 5.0] }
+  var garden = Garden(Scene { seconds: 3.0, wind, sheets: [sheet] })
+  opening = garden.sheets[0].cloth
+  garden.advance_to(1800)
+  expect garden.sheets[0].pegs_left() == 3
+  expect garden.sheets[0].fastenings.all(fastening => fastening.peg.peak_load < 4.0)
+  for column in 0..=opening.cut.columns {
+    expect opening.position(column, opening.cut.rows).z > 0.6
+  }
+}
