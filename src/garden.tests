@@ -1,5 +1,5 @@
 import ./scene { Centimeters, GramsPerSquareMeter }
-import ./wind { Forecast, Gust, Speed }
+import ./wind { Forecast, Gust, Heading, Speed }
 
 fn plan(width_cm: Centimeters, peg_count: Int) -> SheetPlan {
   SheetPlan { width_cm, height_cm: 20, pegs: List.filled(peg_count, 1000.0) }
@@ -244,5 +244,36 @@ test "a sheet in a steady breeze billows from frame 0, and stays on pegs that ca
   expect garden.sheets[0].fastenings.all(fastening => fastening.peg.peak_load < 4.0)
   for column in 0..=opening.cut.columns {
     expect opening.position(column, opening.cut.rows).z > 0.6
+  }
+}
+
+type Blowing = F64 where 0.0 < it <= 50.0
+
+// A gust of 8 s in calm air builds for two seconds, and then holds its speed for four.
+test "a shot in a steady breeze opens as if that wind had built up gently beforehand" (
+  width_cm: Short,
+  height_cm: Short,
+  peg_count: PegCount,
+  weight_gsm: GramsPerSquareMeter,
+  line_height_cm: Centimeters,
+  breeze: Blowing,
+  heading: Heading,
+) {
+  sheet = pegged(width_cm, height_cm, min(peg_count, 1 + width_cm / 5))
+  sheets: List<SheetPlan> = [SheetPlan { ..sheet, weight_gsm }, pegged(10, 10, 2)]
+  steady = Forecast { breeze, heading, turbulence: 0.0 }
+  gust = Gust { start: 0.0, seconds: 8.0, speed: breeze, heading: none }
+  building = Forecast { ..steady, breeze: 0.0, gusts: [gust] }
+  var shot = Garden(Scene { seconds: 0.5, line_height_cm, wind: steady, sheets })
+  var gentle = Garden(Scene { seconds: 4.5, line_height_cm, wind: building, sheets })
+  for step in [0, 300] {
+    shot.advance_to(step)
+    gentle.advance_to(2400 + step)
+    for at, hung in shot.sheets {
+      expect hung.cloth.nodes == gentle.sheets[at].cloth.nodes
+      for peg_at, fastening in hung.fastenings {
+        expect fastening.peg.peak_load <= gentle.sheets[at].fastenings[peg_at].peg.peak_load
+      }
+    }
   }
 }
