@@ -23,9 +23,15 @@ def pegs(frame):
     return {shape.get("d") for shape in root.iter() if shape.get("stroke") == "#ce9248"}
 
 
-# Each peg is drawn on the line until the frame that the timeline gives, and never again.
+# Each peg is drawn on the line until the frame that the timeline gives, and never again. If it lets
+# go at that frame's very step, it has had no time to move, and leaves in the next.
+def frame_of_leaving(row):
+    frame = int(row["frame"])
+    return frame + 1 if int(row["step"]) == frame * 25 else frame
+
+
 on_the_line = pegs(0)
 assert len(on_the_line) == 11
 for frame in range(len(frames)):
-    failed = sum(int(row["frame"]) <= frame for row in rows)
+    failed = sum(frame_of_leaving(row) <= frame for row in rows)
     assert len(pegs(frame) & on_the_line) == 11 - failed, frame
