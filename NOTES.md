@@ -1,21 +1,23 @@
 # Notes
 
 ## Open questions about the spec
-- **Should the breeze blow before the first frame?** Here it strikes sheets that hang at rest, which
-  at 8 m/s can load a peg with twice its later peak. The alternative is a lead-in that isn't filmed,
-  so that they're already billowing.
+None.
 
 ## Rules that must always hold
 1. A peg lets go only after its load has exceeded its strength for the set number of steps in a
    row. One step at or under its strength starts the count again.
 2. A peg that has let go never takes hold again.
-3. While a peg holds, its bit of the sheet stays on the line.
+3. While a peg holds, its bit of the sheet stays on the line, in the lead-in too.
 4. When a peg lets go, the pegs that are left take its load.
 5. The stripes stay where they were woven, however the cloth moves.
-6. No cloth sinks below the ground.
+6. No cloth sinks below the ground, even in the lead-in.
 7. The same scene and seed give the same frames, and a timeline that agrees with them.
 8. The way that a sheet is hung doesn't load its pegs: the cloth between two of them is slack, and
    has room to fold.
+9. Nothing that happens before frame 0 opens a peg, or is counted as its load.
+10. With a lead-in of 0 or a breeze of 0, the shot opens on the sheets just as they settled.
+11. From frame 0 on, the wind is the same whatever the lead-in, which runs into it with no jump in
+    the wind or the cloth.
 
 ## Other rules that a user would notice
 - Fabric doesn't rip. A sheet tears free of its pegs, and stays in one piece.
@@ -26,8 +28,8 @@
 - A sheet takes up 90% of its width on the line, with 30 cm between sheets. One that's longer than
   the line is high trails on the ground.
 - A lone peg holds the left corner, and its sheet hangs from it.
-- Before the run, each sheet settles in still air until it's at rest, or for ten simulated seconds.
-  No load counts before the first step.
+- Before the lead-in, each sheet settles in still air until it's at rest, or for ten simulated
+  seconds.
 - Pegs that are higher on the line's curve bear more. On a short line, a sheet's corner pegs can
   carry most of its weight.
 - A gust builds for the first quarter of its time, and dies away in the last. It takes the place of

@@ -73,6 +73,14 @@ pub spec fn is_at_step(sheet: Sheet, step: Int) -> Bool {
   }
 }
 
+// Blows the breeze on the sheets before frame 0, so that it doesn't strike them at rest.
+fn lead_in(edit sheets: [Sheet], opening: Wind, steps: Size) {
+  for done in 0..steps {
+    wind = opening.in_lead_in(seconds_at(done), seconds_at(steps))
+    for edit sheet in sheets { sheet.billow(wind) }
+  }
+}
+
 pub fn Garden.new(scene: Scene) -> Garden {
   claim identical(result.scene, scene) and result.steps_taken == 0
   claim identical(result.wind, Wind(scene.wind, scene.seed))
@@ -86,7 +94,9 @@ pub fn Garden.new(scene: Scene) -> Garden {
     left += room_for(plan)
   }
 
-  Garden { line, sheets, wind: Wind(scene.wind, scene.seed), scene: proof_only(scene) }
+  wind = Wind(scene.wind, scene.seed)
+  lead_in(edit sheets, wind, scene.lead_in_steps())
+  Garden { line, sheets, wind, scene: proof_only(scene) }
 }
 
 pub fn seconds_at(step: Int) -> F64 { F64(step) / F64(steps_per_second) }

@@ -11,7 +11,8 @@ test "sheets hang in order between the posts, pegged at both corners" (
   extra_pegs: u8,
 ) {
   peg_count = 2 + Int(extra_pegs) % (first / 5)
-  garden = Garden(Scene { seconds: 1.0, sheets: [plan(first, peg_count), plan(second, 2)] })
+  sheets: List<SheetPlan> = [plan(first, peg_count), plan(second, 2)]
+  garden = Garden(Scene { seconds: 1.0, lead_in_seconds: 0.1, sheets })
   var edges: List<F64> = [0.0]
   for sheet in garden.sheets {
     corners = [0, Int(sheet.cloth.cut.columns)]
@@ -32,8 +33,10 @@ test "any wind leaves any small sheet finite, and above the ground" (
   weight_gsm: GramsPerSquareMeter,
   seed: Int,
 ) {
+  lead_in_seconds = each(0.0, 4.0)
   sheets: List<SheetPlan> = [SheetPlan { ..plan(10, 3), weight_gsm, pegs: [0.01, 0.1, 1.0] }]
-  var garden = Garden(Scene { seed, seconds: 1.0, line_height_cm: 10, wind, sheets })
+  var garden =
+    Garden(Scene { seed, seconds: 1.0, lead_in_seconds, line_height_cm: 10, wind, sheets })
   garden.advance_to(60)
   expect garden.sheets[0].cloth.nodes.all(
     node => node.position.is_finite() and node.position.y >= 0.0
@@ -63,7 +66,8 @@ test "a gust frees the sheet with weak pegs, and leaves the other" {
 test "a full-size sheet doesn't stretch like rubber in a hurricane" {
   light = SheetPlan { width_cm: 200, height_cm: 200, weight_gsm: 20.0, pegs: [1e9, 1e9] }
   wind = Forecast { breeze: 50.0, heading: 10.0, turbulence: 1.0 }
-  var garden = Garden(Scene { seconds: 1.0, wind, sheets: [light] })
+  var garden =
+    Garden(Scene { seconds: 1.0, lead_in_seconds: each(0.0, 4.0), wind, sheets: [light] })
   garden.advance_to(120)
   cloth = garden.sheets[0].cloth
   expect (cloth.position(0, 40) - cloth.position(0, 0)).length() < 2.3
@@ -183,7 +187,7 @@ test "a long sheet on a very low line doesn't wedge between its pegs and the gro
 // Each peg's mean load, as a steady wind first strikes the sheet face on.
 fn loads_face_on(sheet: SheetPlan, breeze: Speed) -> List<F64> {
   wind = Forecast { breeze, heading: 90.0, turbulence: 0.0 }
-  var garden = Garden(Scene { seconds: 1.0, wind, sheets: [sheet] })
+  var garden = Garden(Scene { seconds: 1.0, lead_in_seconds: 0.0, wind, sheets: [sheet] })
   mean_loads(edit garden, 150)
 }
 

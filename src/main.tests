@@ -17,6 +17,10 @@ const sample = """
   }
   """
 
+fn with_lead_in(source: Str, seconds: F64) -> Text {
+  source.replace(`"sheets"`, "\"lead_in_seconds\": {seconds}, \"sheets\"")
+}
+
 fn with_tool(scene: fn()) {
   scenarios.run(main, autostart: false, files: [("scene.json", sample)], scene)
 }
@@ -38,6 +42,7 @@ test "it prints what became of each peg, and saves the timeline" with scenarios 
       0.100,60,2,2,2,0.000001,0.0210,0
       """
 
+    write_file("scene.json", with_lead_in(sample, 0.0))
     expect run_command("scene.json --out shot") == CommandResult { stdout: "{summary}\n" }
     expect read_file("shot/timeline.csv") == "{rows}\n"
   })
@@ -145,7 +150,7 @@ test "saving frames doesn't change what's printed" with scenarios {
 // A scene of only a few frames, in which both of the weak pegs fail by the third.
 fn brief(last_frame: Int, color: Str) -> Text {
   quick = sample.replace("second\": 12", "second\": 100").replace(": 60", ": 8")
-  quick.replace("0.25", "0.0{last_frame}").replace("red", color)
+  with_lead_in(quick.replace("0.25", "0.0{last_frame}").replace("red", color), 0.02)
 }
 
 test "two runs that are started together don't mix their frames" with scenarios {

@@ -196,7 +196,8 @@ test "the posts, the rope and the pegs are drawn at the scene's height" {
 
 test "in a frame, a plain sheet's folds are light toward the sun and dark edge on to it" {
   plain = SheetPlan { width_cm: 40, height_cm: 40, pegs: [100.0, 100.0, 100.0] }
-  still = Still(Scene { seconds: 1.0, line_height_cm: 70, sheets: [plain] }, 0)
+  still =
+    Still(Scene { seconds: 1.0, lead_in_seconds: 0.0, line_height_cm: 70, sheets: [plain] }, 0)
   var sunny = List<Int>(), shady = List<Int>()
   for y in 0..40 by 2 {
     for x in 0..40 by 2 {

@@ -12,6 +12,7 @@ pub type Centimeters = Int where 10 <= it <= 1000
 pub type GramsPerSquareMeter = F64 where 20.0 <= it <= 2000.0, "must be 20 to 2000"
 
 pub type RunningTime = F64 where 0.0 <= it <= 86_400.0, "must be 0 to 86400"
+pub type LeadIn = F64 where 0.0 <= it <= 60.0, "must be 0 to 60"
 pub type FrameRate = Int where 1 <= it <= steps_per_second
 pub type Pegs = List<Strength> where it.size >= 1, "must have a peg"
 
@@ -29,6 +30,7 @@ pub type SheetPlans = List<SheetPlan> where it.size >= 1, "must have a sheet"
 pub data Scene {
   seed: Int = 1,
   seconds: RunningTime,
+  lead_in_seconds: LeadIn = 4.0,
   frames_per_second: FrameRate = 24,
   overload_steps: OverloadSteps = 30,
   line_height_cm: Centimeters = 210,
@@ -40,6 +42,13 @@ pub data Scene {
 pub Scene is Json
 
 pub fn parse(source: [u8]) -> Scene { json.decode_strict<Scene>(source) }
+
+// How many steps the breeze blows for before frame 0. With no breeze there are none, so that the
+// sheets stay just as they settled.
+pub fn Scene.lead_in_steps(self) -> Size {
+  if @wind.breeze == 0.0 { return 0 }
+  (@lead_in_seconds * F64(steps_per_second)).round().to_int() else panic("the lead-in has a range")
+}
 
 // Frame 0 shows the start, and this one the end.
 pub fn Scene.last_frame(self) -> Size {

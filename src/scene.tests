@@ -40,7 +40,7 @@ test "the defaults are those in the README" {
   spelled_out = `
     {
       "seconds": 2, "frames_per_second": 24, "seed": 1, "overload_steps": 30, "line_height_cm": 210,
-      "camera": {"angle": 0, "zoom": 1},
+      "lead_in_seconds": 4, "camera": {"angle": 0, "zoom": 1},
       "wind": {"breeze": 2, "heading": 50, "turbulence": 0.35, "gusts": []},
       "sheets": [
         {"width_cm": 20, "height_cm": 30, "pegs": [5, 6.5], "weight_gsm": 300, "weave": "vertical"}

@@ -244,6 +244,15 @@ pub fn Sheet.hang(
   Sheet { line, cloth, fastenings }
 }
 
+// A step of the lead-in. The cloth moves as it does in the shot, but no load counts.
+pub fn Sheet.billow(edit self, wind: Wind) {
+  claim identical(@line, old @line) and identical(@cloth.cut, old @cloth.cut)
+  claim identical(@fastenings, old @fastenings)
+
+  drafts = @cloth.drafts(point => wind.at(point))
+  _ = run_ticks(edit @cloth, drafts, @fastenings, @line, ticks_per_step)
+}
+
 pub fn Sheet.step(edit self, wind: Wind) {
   claim identical(@line, old @line) and identical(@cloth.cut, old @cloth.cut)
   claim @fastenings.size == old @fastenings.size

@@ -12,4 +12,11 @@ pub fn ease(t: F64) -> F64 {
   part * part * (3.0 - 2.0 * part)
 }
 
+// The area under `ease`, up to `t`.
+pub fn ease_area(t: F64) -> F64 {
+  part = t.clamp(0.0, 1.0)
+  part * part * part * (1.0 - 0.5 * part) + max(t - 1.0, 0.0)
+}
+
 expect ease(-1.0) == 0.0 and ease(0.5) == 0.5 and ease(7.0) == 1.0
+expect ease_area(-1.0) == 0.0 and ease_area(1.0) == 0.5 and ease_area(7.0) == 6.5

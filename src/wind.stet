@@ -2,7 +2,7 @@
 import json { Json }
 import math { tau }
 import random
-import ./space { Vector, ease, vector }
+import ./space { Vector, ease, ease_area, vector }
 
 // In meters a second. The cloth is only tested up to a hurricane.
 pub type Speed = F64 where 0.0 <= it <= 50.0, "must be 0 to 50"
@@ -85,7 +85,7 @@ pub type Wind {
   eddies: List<Eddy>,
   pub readonly time: F64 = 0.0,
   pub readonly mean: Vector,
-  // How far the air has moved since the start.
+  // How far the air has moved since frame 0.
   pub readonly drift: Vector = vector(0.0, 0.0, 0.0),
 }
 
@@ -99,6 +99,20 @@ pub fn Wind.advance_to(edit self, time: F64) {
   @drift += @mean.scale(time - @time)
   @time = time
   @mean = @forecast.mean_at(time)
+}
+
+// The wind `elapsed` seconds into a lead-in that lasts for `seconds`. The breeze builds for the
+// first half. The air is set back by as far as it has still to go, so that the eddies arrive just
+// where frame 0 has them.
+pub fn Wind.in_lead_in(self, elapsed: F64, seconds: Seconds) -> Wind {
+  breeze = velocity(@forecast.breeze, @forecast.heading, 0.0)
+  half = seconds / 2.0
+  Wind {
+    ..self,
+    time: elapsed - seconds,
+    mean: breeze.scale(ease(elapsed / half)),
+    drift: breeze.scale(half * (ease_area(elapsed / half) - ease_area(2.0))),
+  }
 }
 
 // The air's velocity at a point that isn't below the ground.

@@ -4,8 +4,8 @@
 import itertools, json, os, pathlib, subprocess, sys
 from concurrent.futures import ThreadPoolExecutor
 
-# More pegs need a finer mesh, so slow/extremes.sh tries the most that there can be.
-peg_limit = int(sys.argv[1]) if len(sys.argv) > 1 else 21
+# More pegs need a finer mesh, so slow/extremes.sh tries the most that there can be, and a lead-in.
+peg_limit, lead_in = map(int, sys.argv[1:] or (21, 0))
 
 wind = {
     "breeze": 50,
@@ -19,7 +19,8 @@ def check(width, height, weight, line_height):
     most = min(width // 5 + 1, peg_limit)
     sheets = [{"width_cm": width, "height_cm": height, "weight_gsm": weight, "pegs": pegs}
               for pegs in ([1e300], [1e300] * most, [1e-300] * 2)]
-    scene = {"seconds": 0.8, "line_height_cm": line_height, "wind": wind, "sheets": sheets}
+    scene = {"seconds": 0.8, "lead_in_seconds": lead_in, "line_height_cm": line_height,
+             "wind": wind, "sheets": sheets}
     file = pathlib.Path(f"{width}-{height}-{weight}-{line_height}.json")
     file.write_text(json.dumps(scene))
     run = subprocess.run([os.environ["PROGRAM"], file], capture_output=True, text=True)
