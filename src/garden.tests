@@ -1,4 +1,5 @@
-import ./scene { Centimeters, GramsPerSquareMeter }
+import ./cloth { Node }
+import ./scene { Centimeters, GramsPerSquareMeter, LeadIn }
 import ./wind { Forecast, Gust, Heading, Speed }
 
 fn plan(width_cm: Centimeters, peg_count: Int) -> SheetPlan {
@@ -280,4 +281,23 @@ test "a shot in a steady breeze opens as if that wind had built up gently before
       }
     }
   }
+}
+
+// How a small sheet lies and moves in frame 0.
+fn opening_nodes(wind: Forecast, seed: Int = 1, lead_in_seconds: LeadIn = 4.0) -> List<Node> {
+  garden = Garden(Scene { seed, seconds: 1.0, lead_in_seconds, wind, sheets: [plan(20, 2)] })
+  garden.sheets[0].cloth.nodes
+}
+
+test "the cloth in frame 0 has felt the seed's eddies, and no gust" {
+  gusts: List<Gust> = [Gust { start: 0.0, seconds: 2.0, speed: 20.0, heading: none }]
+  expect opening_nodes(Forecast { gusts }) == opening_nodes(Forecast {})
+  expect opening_nodes(Forecast {}, seed: 2) != opening_nodes(Forecast {})
+}
+
+test "with no breeze or no lead-in, frame 0 has the cloth just as it settled" {
+  settled = opening_nodes(Forecast { breeze: 0.0 }, lead_in_seconds: 0.0)
+  expect settled.all(node => node.position == node.previous)
+  expect opening_nodes(Forecast { breeze: 0.0 }, lead_in_seconds: 60.0) == settled
+  expect opening_nodes(Forecast { breeze: 50.0 }, lead_in_seconds: 0.0) == settled
 }

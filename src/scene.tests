@@ -56,3 +56,8 @@ test "the running time is rounded to the nearest frame" {
   scene = Scene { ..parse(smallest), seconds }
   expect scene.last_frame() == frame and scene.last_step() == step
 }
+
+test "the lead-in is rounded to the nearest step" {
+  (lead_in_seconds, steps) = each((0.0, 0), (0.0008, 0), (0.0009, 1), (4.0, 2400), (60.0, 36_000))
+  expect Scene { ..parse(smallest), lead_in_seconds }.lead_in_steps() == steps
+}

@@ -59,3 +59,33 @@ test "the wind is halved 8 cm above the ground" {
   wind = Wind(Forecast { breeze: 6.0, heading: 0.0, turbulence: 0.0 }, 1)
   expect is_near(wind.at(vector(1.0, 0.08, 1.0)), vector(3.0, 0.0, 0.0))
 }
+
+test "a lead-in builds the breeze from calm in its first half, and has no gusts" {
+  forecast = Forecast { breeze: 8.0, heading: 90.0, gusts: [gust(0.0, 30.0, rise: 40.0)] }
+  (elapsed, speed) = each((0.0, 0.0), (0.75, 1.25), (1.5, 4.0), (3.0, 8.0), (4.5, 8.0), (6.0, 8.0))
+  expect is_near(Wind(forecast, 1).in_lead_in(elapsed, 6.0).mean, vector(0.0, 0.0, speed))
+}
+
+type LeadInSteps = Int where 1 <= it <= 36_000
+
+test "a lead-in ends in just the wind that the shot opens with" (
+  forecast: Forecast,
+  seed: Int,
+  steps: LeadInSteps,
+) {
+  (opening, seconds, point) = (Wind(forecast, seed), F64(steps) / 600.0, vector(1.0, 2.0, 0.5))
+  expect opening.in_lead_in(seconds, seconds) == opening
+  just_before = opening.in_lead_in(seconds - 1e-9, seconds)
+  expect (just_before.at(point) - opening.at(point)).length() < 1e-3
+}
+
+test "all through a lead-in, the eddies keep time and move with the air" (steps: LeadInSteps) {
+  (opening, seconds) = (Wind(Forecast { breeze: 10.0 }, 1), F64(steps) / 600.0)
+  winds = List.filled_by(201, at => opening.in_lead_in(seconds * F64(at) / 200.0, seconds))
+  for at in 1..winds.size {
+    (before, after) = (winds[at - 1], winds[at])
+    expect (after.time - before.time).is_near(seconds / 200.0, 1e-9)
+    carried = (after.drift - before.drift).scale(200.0 / seconds)
+    expect (carried - (before.mean + after.mean).scale(0.5)).length() < 1e-3
+  }
+}
