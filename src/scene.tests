@@ -22,6 +22,8 @@ test "a mistake in a scene is named" {
     (`"sheets"`, `"wind": {"breeze": 51}, "sheets"`, `"wind.breeze": must be 0 to 50`),
     (`"sheets"`, `"sede": 1, "sheets"`, `sede`),
     (`: 2,`, `: -2,`, `must be 0 to 86400`),
+    (`"sheets"`, `"lead_in_seconds": "NaN", "sheets"`, `"lead_in_seconds": must be 0 to 60`),
+    (`"sheets"`, `"lead_in_seconds": null, "sheets"`, `"lead_in_seconds": is null`),
   )
 
   expect complaint(smallest.replace(right, wrong)).contains(expected)
