@@ -301,3 +301,17 @@ test "with no breeze or no lead-in, frame 0 has the cloth just as it settled" {
   expect opening_nodes(Forecast { breeze: 0.0 }, lead_in_seconds: 60.0) == settled
   expect opening_nodes(Forecast { breeze: 50.0 }, lead_in_seconds: 0.0) == settled
 }
+
+const escape: [u8] = embed "../examples/escape.json"
+
+test "the sample's checked sheet holds until the second gust, which lifts it clear over the line" {
+  set_time_limit(120s)
+  sample = scene.parse(escape)
+  gust = sample.wind.gusts[1]
+  var garden = Garden(sample)
+  while garden.wind.time < gust.start { garden.step() }
+  expect garden.sheets[0].pegs_left() == 3
+  while garden.wind.time < gust.start + gust.seconds / 3.0 { garden.step() }
+  expect garden.sheets[0].pegs_left() == 0
+  expect garden.sheets[0].cloth.nodes.all(node => node.position.y > garden.line.height)
+}
