@@ -75,6 +75,8 @@ pub spec fn is_at_step(sheet: Sheet, step: Int) -> Bool {
 
 // Blows the breeze on the sheets before frame 0, so that it doesn't strike them at rest.
 fn lead_in(edit sheets: [Sheet], opening: Wind, steps: Size) {
+  claim if steps == 0 { identical(sheets, old sheets) }
+
   for done in 0..steps {
     wind = opening.in_lead_in(seconds_at(done), seconds_at(steps))
     for edit sheet in sheets { sheet.billow(wind) }
@@ -84,6 +86,21 @@ fn lead_in(edit sheets: [Sheet], opening: Wind, steps: Size) {
 pub fn Garden.new(scene: Scene) -> Garden {
   claim identical(result.scene, scene) and result.steps_taken == 0
   claim identical(result.wind, Wind(scene.wind, scene.seed))
+
+  // Nothing that happens before frame 0 opens a peg, or counts as its load.
+  claim every sheet in result.sheets {
+    every fastening in sheet.fastenings {
+      fastening.peg.is_holding()
+        and fastening.peg.loads.size == 0
+        and fastening.peg.peak_load == 0.0
+    }
+  }
+
+  // The lead-in has the scene's length, and leads to the shot's own wind.
+  claim lead_in.calls.size == 1
+  claim before lead_in(_, opening, steps) {
+    identical(opening, Wind(scene.wind, scene.seed)) and steps == scene.lead_in_steps()
+  }
 
   length = spacing + scene.sheets.sum(plan => room_for(plan))
   line = Line { length, height: meters(scene.line_height_cm) }

@@ -44,6 +44,7 @@ pub fn Peg.new(strength: Strength, overload_steps: OverloadSteps) -> Peg {
 pub fn Peg.is_holding(self) -> Bool {
   // A peg is open exactly when its load has exceeded its strength for the set number of steps.
   claim result == not ends_overloaded(@loads, @strength, @overload_steps)
+  claim result or @steps_held >= @overload_steps
 
   @streak < @overload_steps
 }
