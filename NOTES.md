@@ -1,7 +1,9 @@
 # Notes
 
 ## Open questions about the spec
-None.
+- **Should a peg be drawn open at the very step when it lets go?** Here it hasn't yet moved. So if a
+  frame falls on that step, the timeline names that frame, and the peg is first seen off the line in
+  the next. Changing either would alter shots that have a lead-in of 0.
 
 ## Rules that must always hold
 1. A peg lets go only after its load has exceeded its strength for the set number of steps in a
@@ -30,6 +32,7 @@ None.
 - A lone peg holds the left corner, and its sheet hangs from it.
 - Before the lead-in, each sheet settles in still air until it's at rest, or for ten simulated
   seconds.
+- A very short lead-in builds the breeze so fast that its jolt can last into the shot, and count.
 - Pegs that are higher on the line's curve bear more. On a short line, a sheet's corner pegs can
   carry most of its weight.
 - A gust builds for the first quarter of its time, and dies away in the last. It takes the place of
