@@ -1,9 +1,7 @@
 # Notes
 
 ## Open questions about the spec
-- **Should a peg be drawn open at the very step when it lets go?** Here it hasn't yet moved. So if a
-  frame falls on that step, the timeline names that frame, and the peg is first seen off the line in
-  the next. Changing either would alter shots that have a lead-in of 0.
+None.
 
 ## Rules that must always hold
 1. A peg lets go only after its load has exceeded its strength for the set number of steps in a
@@ -20,6 +18,12 @@
 10. With a lead-in of 0 or a breeze of 0, the shot opens on the sheets just as they settled.
 11. From frame 0 on, the wind is the same whatever the lead-in, which runs into it with no jump in
     the wind or the cloth.
+12. A cued peg never lets go before its cue's step. A thousandth of a newton weaker it would have,
+    unless it's 0.001 N already.
+13. A cued peg is an ordinary peg of its chosen strength for the whole shot. Writing the printed
+    strengths and seed into the scene gives the same frames and timeline, byte for byte.
+14. No take that was tried is better than the one that's saved. The folder's earlier run is left
+    alone until the best is known.
 
 ## Other rules that a user would notice
 - Fabric doesn't rip. A sheet tears free of its pegs, and stays in one piece.
@@ -42,6 +46,11 @@
 - The camera doesn't move, so a sheet can fly out of the picture.
 - Patches overlap by a pixel to hide their seams, so stripes that are about that thin look uneven.
 - A failed peg is drawn springing off the line, which has no effect on the cloth.
+- A peg that lets go at a frame's very step is drawn still in place in that frame. The timeline
+  names that frame, and the peg is first seen off the line in the next.
+- A cue is rounded to the nearest step, and upward from halfway. One that's negative is refused even
+  if it would round to 0.
+- Each take's line is printed as soon as that take is done, and only cued pegs count in it.
 - A field that the scene doesn't have is an error. The ranges of sizes, weights and speeds are
   those for which the mesh is tested.
 - A run removes `timeline.csv` and files named like `frame-0123.svg` from its folder, and no others.
