@@ -1,17 +1,25 @@
 // When a clothes peg lets go. Loads and strengths are in newtons.
+import ./streak { Streak }
 
 pub type Strength = F64 where 0.0 < it <= F64.max_value(), "must be more than 0"
 pub type OverloadSteps = Int where it >= 1
 
+// A cued peg's strength depends only on the loads before its cue, and it holds through all of
+// those. So one run finds the strength: the peg starts at the weakest, and whenever it would let go
+// early, it becomes just strong enough to have held.
 pub type Peg {
   pub readonly strength: Strength,
   // How many overloaded steps in a row make it let go.
   pub readonly overload_steps: OverloadSteps,
+  // The first step at which it may let go, if its strength is to be chosen.
+  pub readonly cue: Size? = none,
   // How many steps it has held for. Once it has let go, this is the step at which it did.
   pub readonly steps_held: Size = 0,
   pub readonly peak_load: F64 = 0.0,
   // How many of the latest steps were overloaded.
   streak: Int = 0,
+  // Those steps' loads, which are only kept until the cue.
+  early_streak: Streak = Streak(),
   // The load at each step for which it held, including the one at which it let go.
   pub readonly loads: ProofOnly<List<F64>> = proof_only([]),
 }
@@ -41,6 +49,24 @@ pub fn Peg.new(strength: Strength, overload_steps: OverloadSteps) -> Peg {
   Peg { strength, overload_steps }
 }
 
+pub fn Peg.cued(cue: Size, overload_steps: OverloadSteps) -> Peg {
+  Peg { strength: from_thousandths(1), overload_steps, cue }
+}
+
+fn from_thousandths(thousandths: Int) -> F64 { F64(thousandths) / 1000.0 }
+
+// The fewest thousandths of a newton that `load` doesn't exceed. Multiplying can round it either
+// way, so that only gives a place to start.
+fn thousandths_to_bear(load: F64) -> Int {
+  var thousandths = (load * 1000.0).ceil().to_int() else panic("no cloth pulls that hard")
+  while from_thousandths(thousandths) < load { thousandths += 1 }
+  while from_thousandths(thousandths - 1) >= load { thousandths -= 1 }
+  thousandths
+}
+
+// Whether the next step comes before its cue.
+pub fn Peg.awaits_cue(self) -> Bool { @cue is some(cue) and @steps_held + 1 < cue }
+
 pub fn Peg.is_holding(self) -> Bool {
   // A peg is open exactly when its load has exceeded its strength for the set number of steps.
   claim result == not ends_overloaded(@loads, @strength, @overload_steps)
@@ -54,7 +80,8 @@ pub fn Peg.bear(edit self, load: F64) {
   require load >= 0.0  // One that isn't a number would pass for a lull.
 
   claim if (old self).is_holding() { identical(@loads, old @loads + [load]) }
-  claim identical(@strength, old @strength) and @overload_steps == old @overload_steps
+  claim @overload_steps == old @overload_steps and @cue == old @cue
+  claim if not (old self).awaits_cue() { identical(@strength, old @strength) }
 
   // A peg never reattaches.
   claim if not (old self).is_holding() { identical(self, old self) }
@@ -63,7 +90,19 @@ pub fn Peg.bear(edit self, load: F64) {
   claim if (old self).is_holding() and load <= @strength { @is_holding() }
 
   if not @is_holding() { return }
-  @streak = if load > @strength { @streak + 1 } else { 0 }
+  if @awaits_cue() {
+    @early_streak.add(load)
+    @early_streak.keep_over(@strength)
+    if @early_streak.steps() == @overload_steps {
+      @strength = from_thousandths(thousandths_to_bear(@early_streak.least_load()))
+      @early_streak.keep_over(@strength)
+    }
+
+    @streak = @early_streak.steps()
+  } else {
+    @streak = if load > @strength { @streak + 1 } else { 0 }
+  }
+
   @steps_held += 1
   @peak_load = max(@peak_load, load)
   @loads = proof_only(@loads + [load])

@@ -36,3 +36,63 @@ test "a peg remembers when it let go, and the most that it bore until then" {
   for load in [1.0, 15.0, 11.0, 99.0] { peg.bear(load) }
   expect peg.steps_held == 3 and peg.peak_load == 15.0
 }
+
+fn after_loads(take peg: Peg, loads: [F64]) -> Peg {
+  var loaded = peg
+  for load in loads { loaded.bear(load) }
+  loaded
+}
+
+// The strength that a cued peg is given, and the step at which it lets go.
+fn cued_fate(cue: Size, overload_steps: OverloadSteps, loads: [F64]) -> (F64, Int?) {
+  peg = after_loads(Peg.cued(cue, overload_steps), loads)
+  (peg.strength, if peg.is_holding() { none } else { peg.steps_held })
+}
+
+test "a cued peg is just strong enough for the steps before its cue, and may go at the cue" {
+  expect cued_fate(3, 1, [1.0, 2.0, 3.0]) == (2.0, 3)
+  expect cued_fate(3, 1, [1.0, 2.0001, 3.0]) == (2.001, 3)
+  expect cued_fate(5, 2, [9.0, 1.0, 9.0, 1.0, 2.0, 2.0]) == (1.0, 6)
+}
+
+test "overloaded steps just before the cue count toward its steps in a row" {
+  expect cued_fate(5, 3, [1.0, 2.0, 3.0, 4.0, 5.0]) == (2.0, 5)
+}
+
+test "nothing forces a cued peg open" {
+  expect cued_fate(2, 1, [5.0, 1.0, 5.0, 6.0]) == (5.0, 4)
+  expect cued_fate(2, 1, [5.0, 1.0, 5.0]) == (5.0, none)
+}
+
+test "a peg that couldn't let go before its cue gets the least strength" {
+  expect cued_fate(each(0..=3), 3, [9.0, 9.0, 9.0]) == (0.001, 3)
+  expect cued_fate(3, Int.max_value(), [9.0, 9.0, 9.0]) == (0.001, none)
+  expect cued_fate(3, 1, [0.0, 0.0, 0.0]) == (0.001, none)
+}
+
+// Multiplying by 1000 takes 2.007 over 2007, and the number just above 0.043 down to 43.
+test "a strength is what its printed digits read as, and is exact to the last bit" {
+  for thousandths in 1..5000 {
+    written = try "{thousandths / 1000}.{(thousandths % 1000).zero_pad(3)}".to_float()
+    expect cued_fate(2, 1, [written]).0 == written
+    expect thousandths_to_bear(F64.from_bits(written.bits() + 1)) == thousandths + 1
+  }
+}
+
+// With so few values, loads often tie with each other and with the strength.
+type HalfThousandths = Int where 0 <= it <= 24
+type FewSteps = Int where 1 <= it <= 5
+
+test "a cued peg is the first ordinary one to hold until the cue, as each strength is tried" (
+  halves: List<HalfThousandths>,
+  overload_steps: FewSteps,
+) {
+  loads = halves.map(half => F64(half) / 2000.0)
+  for cue in 0..=loads.size {
+    tried = List.filled_by(12, at => after_loads(Peg(F64(at + 1) / 1000.0, overload_steps), loads))
+    plain = try tried.first_where(peg => peg.is_holding() or peg.steps_held >= cue)
+    cued = after_loads(Peg.cued(cue, overload_steps), loads)
+    expect cued.strength == plain.strength and cued.is_holding() == plain.is_holding()
+    expect cued.steps_held == plain.steps_held and cued.peak_load == plain.peak_load
+  }
+}
