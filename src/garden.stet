@@ -1,8 +1,8 @@
 // The whole scene in motion: a line of sheets, and the wind.
 import ./cloth { Cut }
 import ./line { Line }
-import ./peg { Strength }
-import ./scene { Centimeters, Scene, SheetPlan }
+import ./peg { OverloadSteps, Peg }
+import ./scene { Centimeters, PegPlan, Scene, SheetPlan }
 import ./sheet { Sheet, gather, peg_gaps, steps_per_second }
 import ./wind { Wind }
 
@@ -33,6 +33,13 @@ fn cut_for(plan: SheetPlan, line_height_cm: Centimeters) -> Cut {
   }
 }
 
+fn peg_for(plan: PegPlan, overload_steps: OverloadSteps) -> Peg {
+  match plan {
+    :rated(strength) => Peg(strength, overload_steps)
+    :cued(cued) => Peg.cued(cued.step(), overload_steps)
+  }
+}
+
 fn room_for(plan: SheetPlan) -> F64 { gather * meters(plan.width_cm) + spacing }
 
 pub type Garden {
@@ -59,9 +66,16 @@ spec fn is_cut_to(cut: Cut, plan: SheetPlan) -> Bool {
     and identical(cut.mass, cut.width * cut.height * plan.weight_gsm / 1000.0)
 }
 
-spec fn has_pegs(sheet: Sheet, strengths: [Strength], overload_steps: Int) -> Bool {
-  sheet.fastenings.size == strengths.size and every at, fastening in sheet.fastenings {
-    fastening.peg.strength == strengths[at] and fastening.peg.overload_steps == overload_steps
+spec fn has_pegs(sheet: Sheet, plans: [PegPlan], overload_steps: Int) -> Bool {
+  sheet.fastenings.size == plans.size and every at, fastening in sheet.fastenings {
+    is_as_planned(fastening.peg, plans[at]) and fastening.peg.overload_steps == overload_steps
+  }
+}
+
+spec fn is_as_planned(peg: Peg, plan: PegPlan) -> Bool {
+  match plan {
+    :rated(strength) => peg.cue is none and peg.strength == strength
+    :cued(cued) => peg.cue == cued.step()
   }
 }
 
@@ -107,7 +121,8 @@ pub fn Garden.new(scene: Scene) -> Garden {
   var sheets = List<Sheet>(), left = spacing
   for plan in scene.sheets {
     cut = cut_for(plan, scene.line_height_cm)
-    sheets.push(Sheet.hang(line, left, cut, plan.pegs, scene.overload_steps))
+    pegs = plan.pegs.map(peg => peg_for(peg, scene.overload_steps))
+    sheets.push(Sheet.hang(line, left, cut, pegs))
     left += room_for(plan)
   }
 

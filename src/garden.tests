@@ -1,9 +1,10 @@
 import ./cloth { Node }
-import ./scene { Centimeters, GramsPerSquareMeter, LeadIn }
+import ./helpers { rated }
+import ./scene { Centimeters, Cued, GramsPerSquareMeter, LeadIn }
 import ./wind { Forecast, Gust, Heading, Speed }
 
 fn plan(width_cm: Centimeters, peg_count: Int) -> SheetPlan {
-  SheetPlan { width_cm, height_cm: 20, pegs: List.filled(peg_count, 1000.0) }
+  SheetPlan { width_cm, height_cm: 20, pegs: List.filled(peg_count, :rated(1000.0)) }
 }
 
 test "sheets hang in order between the posts, pegged at both corners" (
@@ -35,7 +36,7 @@ test "any wind leaves any small sheet finite, and above the ground" (
   seed: Int,
 ) {
   lead_in_seconds = each(0.0, 4.0)
-  sheets: List<SheetPlan> = [SheetPlan { ..plan(10, 3), weight_gsm, pegs: [0.01, 0.1, 1.0] }]
+  sheets: List<SheetPlan> = [SheetPlan { ..plan(10, 3), weight_gsm, pegs: rated([0.01, 0.1, 1.0]) }]
   var garden =
     Garden(Scene { seed, seconds: 1.0, lead_in_seconds, line_height_cm: 10, wind, sheets })
   garden.advance_to(60)
@@ -54,7 +55,7 @@ test "a gust frees the sheet with weak pegs, and leaves the other" {
   var garden = Garden(Scene {
     seconds: 2.0,
     wind,
-    sheets: [plan(20, 2), SheetPlan { ..plan(20, 2), pegs: [0.2, 0.2] }],
+    sheets: [plan(20, 2), SheetPlan { ..plan(20, 2), pegs: rated([0.2, 0.2]) }],
   })
 
   garden.advance_to(300)
@@ -65,7 +66,7 @@ test "a gust frees the sheet with weak pegs, and leaves the other" {
 }
 
 test "a full-size sheet doesn't stretch like rubber in a hurricane" {
-  light = SheetPlan { width_cm: 200, height_cm: 200, weight_gsm: 20.0, pegs: [1e9, 1e9] }
+  light = SheetPlan { width_cm: 200, height_cm: 200, weight_gsm: 20.0, pegs: rated([1e9, 1e9]) }
   wind = Forecast { breeze: 50.0, heading: 10.0, turbulence: 1.0 }
   var garden =
     Garden(Scene { seconds: 1.0, lead_in_seconds: each(0.0, 4.0), wind, sheets: [light] })
@@ -78,7 +79,7 @@ test "a full-size sheet doesn't stretch like rubber in a hurricane" {
 const unbreakable = 1e9
 
 fn pegged(width_cm: Centimeters, height_cm: Centimeters, peg_count: Int) -> SheetPlan {
-  SheetPlan { width_cm, height_cm, pegs: List.filled(peg_count, unbreakable) }
+  SheetPlan { width_cm, height_cm, pegs: List.filled(peg_count, :rated(unbreakable)) }
 }
 
 // In newtons.
@@ -146,7 +147,7 @@ test "each peg carries the cloth that's nearest to it, before and after others l
 
   var sheet = pegged(300, 100, 7)
   for at, share in shares {
-    if share == 0.0 { sheet.pegs[at] = 1e-6 }
+    if share == 0.0 { sheet.pegs[at] = :rated(1e-6) }
   }
 
   var garden = in_still_air([sheet])
@@ -160,9 +161,9 @@ test "each peg carries the cloth that's nearest to it, before and after others l
 
 test "a weak corner peg unzips a row of pegs that would have held, one after another" {
   var sheet = pegged(300, 100, 7)
-  sheet.pegs = List.filled(7, 1.3 * weight(sheet) / 6.0)
+  sheet.pegs = List.filled(7, :rated(1.3 * weight(sheet) / 6.0))
   var flawed = copy sheet
-  flawed.pegs[0] = 1e-6
+  flawed.pegs[0] = :rated(1e-6)
   var garden = in_still_air([sheet, flawed], line_height_cm: 400)
   garden.advance_to(1800)
   expect garden.sheets.map(hung => hung.pegs_left()) == [7, 0]
@@ -217,8 +218,10 @@ test "no peg in a face-on gale bears much more than its mirror image" (
 
 test "in still air, two pegs hold a sheet that either could bear alone" {
   (sheet, line_height_cm) = each((pegged(300, 30, 2), 210), (pegged(227, 123, 2), 894))
-  var garden =
-    in_still_air([SheetPlan { ..sheet, pegs: [weight(sheet), weight(sheet)] }], line_height_cm)
+  var garden = in_still_air(
+    [SheetPlan { ..sheet, pegs: rated([weight(sheet), weight(sheet)]) }],
+    line_height_cm,
+  )
   garden.advance_to(600)
   expect garden.sheets[0].pegs_left() == 2
 }
@@ -241,7 +244,7 @@ test "in still air, a new sheet's load never changes by as much as its weight" (
 
 test "a sheet in a steady breeze billows from frame 0, and stays on pegs that can bear it" {
   wind = Forecast { breeze: 5.0, heading: 90.0, turbulence: 0.0 }
-  sheet = SheetPlan { width_cm: 150, height_cm: 120, pegs: [5.0, 5.0, 5.0] }
+  sheet = SheetPlan { width_cm: 150, height_cm: 120, pegs: rated([5.0, 5.0, 5.0]) }
   var garden = Garden(Scene { seconds: 3.0, wind, sheets: [sheet] })
   opening = garden.sheets[0].cloth
   garden.advance_to(1800)
@@ -314,4 +317,62 @@ test "the sample's checked sheet holds until the second gust, which lifts it cle
   while garden.wind.time < gust.start + gust.seconds / 3.0 { garden.step() }
   expect garden.sheets[0].pegs_left() == 0
   expect garden.sheets[0].cloth.nodes.all(node => node.position.y > garden.line.height)
+}
+
+fn after_run(scene: Scene) -> Garden {
+  var garden = Garden(scene)
+  garden.advance_to(scene.last_step())
+  garden
+}
+
+// A peg with no cue is one that a gust can open.
+type CueStep = Int where 0 <= it <= 150
+type CueSteps = List<CueStep?> where 1 <= it.size <= 3
+type FewSteps = Int where 1 <= it <= 40
+
+fn on_cues(steps: CueSteps) -> SheetPlan {
+  pegs = steps.map(step => match step {
+    some(cue) => PegPlan.cued(Cued { cue: F64(cue) / 600.0 })
+    none => PegPlan.rated(0.1)
+  })
+
+  SheetPlan { width_cm: 20, height_cm: 20, pegs }
+}
+
+test "cued pegs run as their strengths would, and a thousandth weaker, each would go early" (
+  left: CueSteps,
+  right: CueSteps,
+  overload_steps: FewSteps,
+  seed: Int,
+) {
+  gusts: List<Gust> = [Gust { start: 0.0, seconds: 1.0, speed: 15.0, heading: none }]
+  var scene = Scene {
+    seed,
+    seconds: 0.25,
+    lead_in_seconds: 0.05,
+    overload_steps,
+    wind: Forecast { gusts },
+    sheets: [on_cues(left), on_cues(right)],
+  }
+
+  cued = after_run(scene)
+  for at, sheet in cued.sheets {
+    scene.sheets[at].pegs = rated(sheet.fastenings.map(fastening => fastening.peg.strength))
+  }
+
+  plain = after_run(scene)
+  for at, steps in [left, right] {
+    expect plain.sheets[at].cloth.nodes == cued.sheets[at].cloth.nodes
+    for peg_at, step in steps {
+      peg = cued.sheets[at].fastenings[peg_at].peg
+      twin = plain.sheets[at].fastenings[peg_at].peg
+      expect twin.steps_held == peg.steps_held and twin.is_holding() == peg.is_holding()
+      cue = step else continue
+      expect twin.steps_held >= cue
+      if peg.strength == 0.001 { continue }
+      var weaker = copy scene
+      weaker.sheets[at].pegs[peg_at] = :rated(((peg.strength * 1000.0).round() - 1.0) / 1000.0)
+      expect after_run(weaker).sheets[at].fastenings[peg_at].peg.steps_held < cue
+    }
+  }
 }

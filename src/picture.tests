@@ -1,6 +1,7 @@
 import ./camera { Spot, View }
 import ./canvas { px }
 import ./cloth { Cloth }
+import ./helpers { rated }
 import ./pattern { Stripe, Weave }
 import ./scene { Centimeters, SheetPlan }
 import ./wind { Forecast }
@@ -12,7 +13,7 @@ const striped = SheetPlan {
     Stripe { color: colors.rgb(255, 0, 0), width_cm: 4 },
     Stripe { color: colors.rgb(0, 0, 255), width_cm: 12 },
   ],
-  pegs: [100.0, 0.001],
+  pegs: rated([100.0, 0.001]),
 }
 
 const sample = Scene { seconds: 1.0, wind: Forecast { breeze: 6.0 }, sheets: [striped] }
@@ -135,7 +136,7 @@ fn woven(
     width_cm: width,
   })
 
-  SheetPlan { width_cm, height_cm, weave, stripes, pegs: [100.0, 100.0] }
+  SheetPlan { width_cm, height_cm, weave, stripes, pegs: rated([100.0, 100.0]) }
 }
 
 // No two are alike. The third tears free, and the fourth swings from one corner.
@@ -147,8 +148,14 @@ fn wash_day() -> Scene {
     sheets: [
       woven(31, 17, :vertical, [("red", 3), ("blue", 8)]),
       woven(14, 23, :check, [("lime", 5), ("red", 2)]),
-      SheetPlan { ..woven(18, 27, :horizontal, [("blue", 2), ("yellow", 5)]), pegs: [1e-6, 1e-6] },
-      SheetPlan { ..woven(14, 23, :vertical, [("cyan", 4), ("red", 1)]), pegs: [100.0, 1e-6] },
+      SheetPlan {
+        ..woven(18, 27, :horizontal, [("blue", 2), ("yellow", 5)]),
+        pegs: rated([1e-6, 1e-6]),
+      },
+      SheetPlan {
+        ..woven(14, 23, :vertical, [("cyan", 4), ("red", 1)]),
+        pegs: rated([100.0, 1e-6]),
+      },
       woven(25, 90, :horizontal, [("magenta", 7), ("lime", 13), ("white", 1)]),
     ],
   }
@@ -195,7 +202,7 @@ test "the posts, the rope and the pegs are drawn at the scene's height" {
 }
 
 test "in a frame, a plain sheet's folds are light toward the sun and dark edge on to it" {
-  plain = SheetPlan { width_cm: 40, height_cm: 40, pegs: [100.0, 100.0, 100.0] }
+  plain = SheetPlan { width_cm: 40, height_cm: 40, pegs: rated([100.0, 100.0, 100.0]) }
   still =
     Still(Scene { seconds: 1.0, lead_in_seconds: 0.0, line_height_cm: 70, sheets: [plain] }, 0)
   var sunny = List<Int>(), shady = List<Int>()
@@ -250,7 +257,7 @@ fn Still.has_cloth_at(self, point: Vector) -> Bool {
 }
 
 test "a wide sheet that hangs by its middle peg is drawn touching it" {
-  wide = SheetPlan { width_cm: 1000, height_cm: 20, pegs: [1e-6, 1e9, 1e-6] }
+  wide = SheetPlan { width_cm: 1000, height_cm: 20, pegs: rated([1e-6, 1e9, 1e-6]) }
   still = Still(Scene { seconds: 1.0, line_height_cm: 600, sheets: [wide] }, 600)
   expect still.has_cloth_at(still.garden.line.point_at(still.garden.line.length / 2.0))
 }
@@ -265,7 +272,7 @@ test "cloth is drawn under every peg that holds, whatever its width and stripes"
 ) {
   plan = SheetPlan {
     ..woven(width_cm, 10, weave, [("red", stripe_cm), ("blue", 3)]),
-    pegs: List.filled(min(peg_count, 1 + width_cm / 5), 1e9),
+    pegs: List.filled(min(peg_count, 1 + width_cm / 5), :rated(1e9)),
   }
 
   still = Still(Scene { seconds: 1.0, sheets: [plan] }, 30)

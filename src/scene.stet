@@ -1,5 +1,6 @@
 // What the animator asks for, as she writes it in JSON.
 import colors
+import error
 import json { Json }
 import ./camera { View }
 import ./pattern { Stripe, Stripes, Weave }
@@ -14,7 +15,16 @@ pub type GramsPerSquareMeter = F64 where 20.0 <= it <= 2000.0, "must be 20 to 20
 pub type RunningTime = F64 where 0.0 <= it <= 86_400.0, "must be 0 to 86400"
 pub type LeadIn = F64 where 0.0 <= it <= 60.0, "must be 0 to 60"
 pub type FrameRate = Int where 1 <= it <= steps_per_second
-pub type Pegs = List<Strength> where it.size >= 1, "must have a peg"
+pub type CueTime = F64 where 0.0 <= it <= F64.max_value(), "must be 0 or more"
+
+pub data Cued { cue: CueTime }
+
+// A peg is written as its strength, or as a cue from which the strength is chosen.
+pub type PegPlan = rated(Strength) | cued(Cued)
+
+pub PegPlan is Json { tag = :untagged }
+
+pub type Pegs = List<PegPlan> where it.size >= 1, "must have a peg"
 
 pub data SheetPlan {
   width_cm: Centimeters,
@@ -41,13 +51,31 @@ pub data Scene {
 
 pub Scene is Json
 
-pub fn parse(source: [u8]) -> Scene { json.decode_strict<Scene>(source) }
+pub fn parse(source: [u8]) -> Scene {
+  scene = json.decode_strict<Scene>(source)
+  for sheet_at, sheet in scene.sheets {
+    for peg_at, plan in sheet.pegs {
+      if plan is :cued(peg) and nearest_step(peg.cue) > F64(scene.last_step()) {
+        fail error.other("\"sheets[{sheet_at}].pegs[{peg_at}].cue\": is after the shot's last step")
+      }
+    }
+  }
+
+  scene
+}
+
+// This stays a float, since a cue that's far too late wouldn't fit in an Int.
+fn nearest_step(seconds: F64) -> F64 { (seconds * F64(steps_per_second)).round() }
+
+pub fn Cued.step(self) -> Size {
+  nearest_step(@cue).to_int() else panic("a cue is in the shot")
+}
 
 // How many steps the breeze blows for before frame 0. With no breeze there are none, so that the
 // sheets stay just as they settled.
 pub fn Scene.lead_in_steps(self) -> Size {
   if @wind.breeze == 0.0 { return 0 }
-  (@lead_in_seconds * F64(steps_per_second)).round().to_int() else panic("the lead-in has a range")
+  nearest_step(@lead_in_seconds).to_int() else panic("the lead-in has a range")
 }
 
 // Frame 0 shows the start, and this one the end.

@@ -7,13 +7,18 @@ fn complaint(source: Str) -> Text {
 
 test "a scene needs only a running time and a sheet" {
   scene = parse(smallest)
-  expect scene.last_frame() == 48 and scene.sheets[0].pegs[1] == 6.5
+  expect scene.last_frame() == 48 and scene.sheets[0].pegs[1] == :rated(6.5)
 }
 
 test "a mistake in a scene is named" {
   (right, wrong, expected) = each(
     (`6.5`, `0`, `"sheets[0].pegs[1]": must be more than 0`),
     (`6.5`, `"NaN"`, `"sheets[0].pegs[1]": must be more than 0`),
+    (`6.5`, `{"cue": -0.0001}`, `"sheets[0].pegs[1].cue": must be 0 or more`),
+    (`6.5`, `{"cue": "NaN"}`, `"sheets[0].pegs[1].cue": must be 0 or more`),
+    (`6.5`, `{"cue": 2.0009}`, `"sheets[0].pegs[1].cue": is after the shot's last step`),
+    (`6.5`, `{"cue": 1e308}`, `"sheets[0].pegs[1].cue": is after the shot's last step`),
+    (`6.5`, `{}`, `"sheets[0].pegs[1].cue": is needed`),
     (`5, 6.5`, "", `"sheets[0].pegs": must have a peg`),
     (`6.5`, `1, 1, 1, 1, 1`, `"sheets[0]": has pegs less than 5 cm apart`),
     (`20`, `9`, `"sheets[0].width_cm": must be 10 to 1000`),
@@ -62,4 +67,18 @@ test "the running time is rounded to the nearest frame" {
 test "the lead-in is rounded to the nearest step" {
   (lead_in_seconds, steps) = each((0.0, 0), (0.0008, 0), (0.0009, 1), (4.0, 2400), (60.0, 36_000))
   expect Scene { ..parse(smallest), lead_in_seconds }.lead_in_steps() == steps
+}
+
+test "a cue is rounded to the nearest step, which may be the shot's last" {
+  (seconds, cue, step) = each(
+    (2.0, 0.0, 0),
+    (2.0, 0.0008, 0),
+    (2.0, 0.0025, 2),
+    (2.0, 2.0008, 1200),
+    (1.03, 1.042, 625),  // The running time is rounded up to a frame.
+    (86_400.0, 86_400.0008, 51_840_000),
+  )
+
+  scene = parse(smallest.replace(": 2,", ": {seconds},").replace("6.5", "\{\"cue\": {cue}}"))
+  expect scene.sheets[0].pegs[1] is :cued(peg) and peg.step() == step
 }

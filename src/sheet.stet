@@ -3,7 +3,7 @@
 import math { pi }
 import ./cloth { Cloth, Cut, Draft, Node, ticks_per_second }
 import ./line { Line }
-import ./peg { OverloadSteps, Peg, Strength }
+import ./peg { Peg }
 import ./space { Vector, vector }
 import ./wind { Wind }
 
@@ -214,28 +214,17 @@ pub fn peg_gaps(peg_count: Int) -> Int { max(peg_count - 1, 1) }
 
 // Hangs cloth with its left corner at x = `left`. The pegs are evenly spaced from there to the
 // right corner, and each needs a column of nodes to grip.
-pub fn Sheet.hang(
-  line: Line,
-  left: F64,
-  cut: Cut,
-  strengths: [Strength],
-  overload_steps: OverloadSteps,
-) -> Sheet {
-  require cut.columns % peg_gaps(strengths.size) == 0
+pub fn Sheet.hang(line: Line, left: F64, cut: Cut, pegs: [Peg]) -> Sheet {
+  require cut.columns % peg_gaps(pegs.size) == 0
 
   claim identical(result.line, line) and identical(result.cloth.cut, cut)
-  claim result.fastenings.size == strengths.size
-  claim every at, fastening in result.fastenings {
-    fastening.peg.is_holding()
-      and fastening.peg.steps_held == 0
-      and fastening.peg.overload_steps == overload_steps
-      and identical(fastening.peg.strength, strengths[at])
-  }
+  claim result.fastenings.size == pegs.size
+  claim every at, fastening in result.fastenings { identical(fastening.peg, pegs[at]) }
 
-  gaps = peg_gaps(strengths.size)
+  gaps = peg_gaps(pegs.size)
   var cloth = Cloth(cut, (across, down) => drape(line, left, cut, gaps, across, down))
-  fastenings = List.filled_by(strengths.size, at => Fastening {
-    peg: Peg(strengths[at], overload_steps),
+  fastenings = List.filled_by(pegs.size, at => Fastening {
+    peg: pegs[at],
     node: at * (cut.columns / gaps),
     x: left + gather * cut.width * (F64(at) / F64(gaps)),
   })
@@ -271,7 +260,8 @@ pub fn Sheet.step(edit self, wind: Wind) {
 pub spec fn is_one_step_on(before: Fastening, after: Fastening) -> Bool {
   after.node == before.node
     and identical(after.x, before.x)
-    and identical(after.peg.strength, before.peg.strength)
+    and (before.peg.awaits_cue() or identical(after.peg.strength, before.peg.strength))
+    and after.peg.cue == before.peg.cue
     and after.peg.overload_steps == before.peg.overload_steps
     and if before.peg.is_holding() {
       identical(after.peg.loads, before.peg.loads + [after.load])

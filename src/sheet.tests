@@ -1,5 +1,6 @@
 import sim
 import tasks
+import ./peg { Strength }
 import ./wind { Forecast, Speed }
 
 const washing_line = Line { length: 3.0, height: 2.0 }
@@ -9,7 +10,12 @@ const unbreakable = 1e9
 const calm = Forecast { breeze: 0.0 }
 
 fn hang(strengths: [Strength], cut: Cut = towel) -> Sheet {
-  Sheet.hang(washing_line, 1.5 - gather * cut.width / 2.0, cut, strengths, 30)
+  Sheet.hang(
+    washing_line,
+    1.5 - gather * cut.width / 2.0,
+    cut,
+    strengths.map(each => Peg(each, 30)),
+  )
 }
 
 // Blows on the sheet, checking it at each step. Returns each peg's mean load in the last second.
@@ -129,8 +135,8 @@ test "in any wind, the pegs that hold feel exactly the motion that they take fro
   seed: Int,
 ) {
   cut = Cut { width: 2.0, height: 1.2, mass: 0.2, columns: 3 * peg_gaps(row.size), rows: 7 }
-  strengths: List<Strength> = row.map(is_strong => if is_strong { unbreakable } else { 1e-9 })
-  var sheet = Sheet.hang(Line { ..washing_line, height: 4.0 }, 0.6, cut, strengths, 30)
+  pegs = row.map(is_strong => Peg(if is_strong { unbreakable } else { 1e-9 }, 30))
+  var sheet = Sheet.hang(Line { ..washing_line, height: 4.0 }, 0.6, cut, pegs)
   wind = Wind(Forecast { breeze }, seed)
   for _ in 0..60 { sheet.step(wind) }
   expect sheet.cloth.nodes.all(node => node.position.y > 0.0)  // The ground would take some too.
@@ -184,7 +190,8 @@ test "a peg's load is the mean force that it takes to hold the cloth through a s
 }
 
 test "a sheet that's too heavy for the air to slow falls 1.23 m in half a second" {
-  var sheet = Sheet.hang(washing_line, 1.0, Cut { ..towel, mass: 1000.0 }, [1e-9, 1e-9], 1)
+  pegs = [Peg(1e-9, 1), Peg(1e-9, 1)]
+  var sheet = Sheet.hang(washing_line, 1.0, Cut { ..towel, mass: 1000.0 }, pegs)
   start = sum_of_positions(sheet.cloth)
   for _ in 0..=300 { sheet.step(Wind(calm, 1)) }  // The pegs hold it for the first step.
   expect ((start - sum_of_positions(sheet.cloth)).y / 25.0).is_near(0.5 * 9.81 * 0.25, 0.005)

@@ -1,6 +1,7 @@
 import ./garden { Garden }
+import ./helpers { rated }
 import ./peg { Strength }
-import ./scene { GramsPerSquareMeter, Scene, SheetPlan }
+import ./scene { GramsPerSquareMeter, PegPlan, Scene, SheetPlan }
 import ./wind { Forecast, Speed }
 
 table Grip | strength: Strength {
@@ -12,7 +13,7 @@ table Grip | strength: Strength {
 type Grips = List<Grip> where 1 <= it.size <= 3
 
 fn plan(grips: Grips) -> SheetPlan {
-  SheetPlan { width_cm: 10, height_cm: 20, pegs: grips.map(grip => grip.strength) }
+  SheetPlan { width_cm: 10, height_cm: 20, pegs: grips.map(grip => PegPlan.rated(grip.strength)) }
 }
 
 test "the timeline lists each peg at the step when it was seen to let go" (
@@ -53,7 +54,9 @@ test "in a gale, each row agrees with a count of the loads that its peg was seen
     seconds: 1.0,
     overload_steps: 7,
     wind: Forecast { breeze: 30.0 },
-    sheets: [SheetPlan { width_cm: 180, height_cm: 140, weight_gsm: 900.0, pegs: strengths }],
+    sheets: [
+      SheetPlan { width_cm: 180, height_cm: 140, weight_gsm: 900.0, pegs: rated(strengths) },
+    ],
   })
 
   var seen = List.filled(5, List<F64>()), open = Set<Int>(), expected = List<Text>()
@@ -75,7 +78,7 @@ test "in a gale, each row agrees with a count of the loads that its peg was seen
 }
 
 test "the load of a light handkerchief isn't reported as nothing" {
-  light = SheetPlan { width_cm: 10, height_cm: 10, weight_gsm: 20.0, pegs: [0.0005, 0.0005] }
+  light = SheetPlan { width_cm: 10, height_cm: 10, weight_gsm: 20.0, pegs: rated([0.0005, 0.0005]) }
   var garden = Garden(Scene { seconds: 1.0, wind: Forecast { breeze: 0.0 }, sheets: [light] })
   garden.advance_to(30)
   text = csv(garden.sheets, 24)
@@ -86,7 +89,7 @@ test "every peak load that's reported is right to half a percent" (
   weight_gsm: GramsPerSquareMeter,
   breeze: Speed,
 ) {
-  sheet = SheetPlan { width_cm: 10, height_cm: 20, weight_gsm, pegs: [1e-9, 1e-9, 1e-9] }
+  sheet = SheetPlan { width_cm: 10, height_cm: 20, weight_gsm, pegs: rated([1e-9, 1e-9, 1e-9]) }
   var garden = Garden(Scene { seconds: 1.0, wind: Forecast { breeze }, sheets: [sheet] })
   garden.advance_to(30)
   (saved, printed) = (csv(garden.sheets, 24), summary(garden.sheets, 24))
