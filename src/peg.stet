@@ -75,6 +75,12 @@ pub fn Peg.is_holding(self) -> Bool {
   @streak < @overload_steps
 }
 
+// How many steps after its cue it let go. It's none if it has no cue, or still holds.
+pub fn Peg.delay(self) -> Int? {
+  if @is_holding() { return none }
+  @steps_held - (try @cue)
+}
+
 // Puts a load on the peg for one step.
 pub fn Peg.bear(edit self, load: F64) {
   require load >= 0.0  // One that isn't a number would pass for a lull.

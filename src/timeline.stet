@@ -82,6 +82,12 @@ pub fn csv(sheets: [Sheet], rate: FrameRate) -> Text {
   text
 }
 
+fn cue_ending(peg: Peg) -> Text {
+  if peg.cue is none { return "" }
+  delay = peg.delay() else return ", missed its cue"
+  ", {seconds_at(delay).to_fixed(3)} s after its cue"
+}
+
 // What became of every peg, with the loads that an animator needs in order to choose strengths.
 pub fn summary(sheets: [Sheet], rate: FrameRate) -> Text {
   var text = ""
@@ -94,10 +100,10 @@ pub fn summary(sheets: [Sheet], rate: FrameRate) -> Text {
         "  peg {peg_at + 1}: strength {peg.strength} N, peak load {newtons(peg.peak_load)} N, "
       )
       if peg.is_holding() {
-        text.add("held\n")
+        text.add("held{cue_ending(peg)}\n")
       } else {
         (seconds, frame) = (seconds_at(peg.steps_held), frame_of_step(peg.steps_held, rate))
-        text.add("let go at {seconds.to_fixed(3)} s (frame {frame})\n")
+        text.add("let go at {seconds.to_fixed(3)} s (frame {frame}){cue_ending(peg)}\n")
       }
     }
   }
