@@ -6,20 +6,24 @@ import ./picture { Stage }
 import ./scene { Scene, step_of_frame }
 import ./sheet { Sheet }
 import ./shot { Shot }
+import ./takes { Take, TakeCount }
 import ./timeline
 
 // Blows wind at sheets on a washing line, and prints what became of each peg.
 data Options {
-  scene: cli.File,  // the sheets and the wind, in JSON
-  out: cli.File?,   // save the frames and timeline.csv in this folder
-  seed: Int?,       // use this seed in place of the scene's
+  scene: cli.File,    // the sheets and the wind, in JSON
+  out: cli.File?,     // save the frames and timeline.csv in this folder
+  seed: Int?,         // use this seed in place of the scene's
+  takes: TakeCount?,  // try N seeds, counting up, and use the one that best keeps the cues
 }
 
 Options is cli.Cli { scene as "SCENE", out as "-o --out FOLDER" }
 
-// A run has one garden, which is made from the scene that was read.
+// Every garden is made from the scene that was read. Only takes change its seed, or make a second.
 claim before Garden.new(plan) {
-  Garden.new.calls.size == 0 and last read_scene returned written and identical(written, plan)
+  last read_scene returned written
+    and identical(plan, Scene { ..written, seed: plan.seed })
+    and (pick_take called or Garden.new.calls.size == 0 and plan.seed == written.seed)
 }
 
 fn read_scene(options: Options) -> Scene {
@@ -30,6 +34,19 @@ fn read_scene(options: Options) -> Scene {
 
   written = scene.parse(io.read(options.scene.path()))
   Scene { ..written, seed: options.seed else written.seed }
+}
+
+// Prints a line for each take, and returns the best one's seed.
+fn pick_take(plan: Scene, count: TakeCount) -> Int {
+  var tried = List<Take>()
+  for at in 0..count {
+    tried.push(takes.rehearse(Scene { ..plan, seed: plan.seed + at }))
+    io.write_stdout(tried[at].line())
+  }
+
+  seed = takes.best(tried).seed
+  io.write_stdout("best take: seed {seed}\n")
+  seed
 }
 
 fn film(plan: Scene, edit garden: Garden, output: Shot) {
@@ -103,7 +120,15 @@ fn report(exit_code: u8, message: Str) -> u8 {
 
 fn main() -> u8 {
   options = cli.read<Options>("laundry") catch e { return cli.report(e) }
-  plan = read_scene(options) catch e { return report(2, "{e}") }
+  var plan = read_scene(options) catch e { return report(2, "{e}") }
+  if options.takes is some(count) {
+    if takes.refusal(plan, count) is some(refusal) {
+      return cli.report(cli.invalid("laundry", refusal.message))
+    }
+
+    plan.seed = pick_take(plan, count) catch e { return report(1, "{e}") }
+  }
+
   animate(plan, options) catch e { return report(1, "{e}") }
   0
 }
