@@ -6,7 +6,7 @@ import ./picture { Stage }
 import ./scene { Scene, step_of_frame }
 import ./sheet { Sheet }
 import ./shot { Shot }
-import ./takes { Take, TakeCount }
+import ./takes { Take, TakeCount, is_better }
 import ./timeline
 
 // Blows wind at sheets on a washing line, and prints what became of each peg.
@@ -19,11 +19,9 @@ data Options {
 
 Options is cli.Cli { scene as "SCENE", out as "-o --out FOLDER" }
 
-// Every garden is made from the scene that was read. Only takes change its seed, or make a second.
+// Every garden is made from the scene that was read, with at most its seed changed.
 claim before Garden.new(plan) {
-  last read_scene returned written
-    and identical(plan, Scene { ..written, seed: plan.seed })
-    and (pick_take called or Garden.new.calls.size == 0 and plan.seed == written.seed)
+  last read_scene returned written and identical(plan, Scene { ..written, seed: plan.seed })
 }
 
 fn read_scene(options: Options) -> Scene {
@@ -38,9 +36,22 @@ fn read_scene(options: Options) -> Scene {
 
 // Prints a line for each take, and returns the best one's seed.
 fn pick_take(plan: Scene, count: TakeCount) -> Int {
+  // Each seed is tried, and none of them gives a better take than the one that's picked.
+  claim if succeeds { plan.seed <= result < plan.seed + count }
+  claim if succeeds {
+    every at in 0..count {
+      not is_better(takes.rehearse(plan, plan.seed + at), takes.rehearse(plan, result))
+    }
+  }
+
   var tried = List<Take>()
   for at in 0..count {
-    tried.push(takes.rehearse(Scene { ..plan, seed: plan.seed + at }))
+    invariant tried.size == at
+    invariant every done, each in tried {
+      each == takes.rehearse(plan, plan.seed + done) and each.seed == plan.seed + done
+    }
+
+    tried.push(takes.rehearse(plan, plan.seed + at))
     io.write_stdout(tried[at].line())
   }
 
@@ -93,6 +104,9 @@ spec fn are_at_step(sheets: [Sheet], plan: Scene, step: Int) -> Bool {
 }
 
 fn animate(plan: Scene, options: Options) {
+  // A run has one garden.
+  claim before Garden.new(made) { Garden.new.calls.size == 0 and identical(made, plan) }
+
   // The timeline and the summary are of every sheet, at the end of the run.
   claim before timeline.csv(sheets, rate) {
     are_at_step(sheets, plan, plan.last_step()) and rate == plan.frames_per_second
@@ -119,6 +133,20 @@ fn report(exit_code: u8, message: Str) -> u8 {
 }
 
 fn main() -> u8 {
+  // The folder isn't touched until the best take is known, and that's the one that's run.
+  claim never uses shot.prepare except [animate]
+  claim never uses Garden.new except [animate, pick_take]
+  claim animate.calls.size <= 1
+  claim before animate(chosen, given) {
+    last read_scene returned written and match given.takes {
+      none => identical(chosen, written)
+      some(count) => last pick_take(from, tried) returned seed
+        and identical(from, written)
+        and tried == count
+        and identical(chosen, Scene { ..written, seed })
+    }
+  }
+
   options = cli.read<Options>("laundry") catch e { return cli.report(e) }
   var plan = read_scene(options) catch e { return report(2, "{e}") }
   if options.takes is some(count) {

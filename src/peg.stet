@@ -22,6 +22,9 @@ pub type Peg {
   early_streak: Streak = Streak(),
   // The load at each step for which it held, including the one at which it let go.
   pub readonly loads: ProofOnly<List<F64>> = proof_only([]),
+  // A cued peg's strength, and the step at which the last thousandth of it was needed.
+  thousandths: ProofOnly<Int> = proof_only(1),
+  needed_at: ProofOnly<Size> = proof_only(0),
 }
   claim @steps_held == @loads.size
   claim 0 <= @streak <= @overload_steps and @streak <= @loads.size
@@ -37,19 +40,38 @@ pub type Peg {
   claim every load in @loads { load <= @peak_load }
   claim @peak_load == 0.0 or any load in @loads { load == @peak_load }
 
+  // A cued peg never lets go before its cue, and a thousandth weaker, it would have.
+  claim if @cue is some(cue) { @streak < @overload_steps or @steps_held >= cue }
+  claim if @cue is some(cue) {
+    @thousandths >= 1
+      and identical(@strength, F64(@thousandths) / 1000.0)
+      and if @thousandths > 1 {
+        @needed_at < cue
+          and @needed_at <= @loads.size
+          and ends_overloaded(@loads[..@needed_at], F64(@thousandths - 1) / 1000.0, @overload_steps)
+      }
+  }
+
+  claim if @cue is some(cue) and @steps_held + 1 < cue {
+    identical(@early_streak.loads, @loads) and @early_streak.steps() == @streak
+  }
+
 // True if each of the last `steps` loads was more than `strength`.
 pub spec fn ends_overloaded(loads: [F64], strength: F64, steps: Int) -> Bool {
   0 <= steps <= loads.size and every at in loads.size - steps..loads.size { loads[at] > strength }
 }
 
 pub fn Peg.new(strength: Strength, overload_steps: OverloadSteps) -> Peg {
-  claim result.is_holding() and result.loads.size == 0
+  claim result.is_holding() and result.loads.size == 0 and result.cue is none
   claim identical(result.strength, strength) and result.overload_steps == overload_steps
 
   Peg { strength, overload_steps }
 }
 
 pub fn Peg.cued(cue: Size, overload_steps: OverloadSteps) -> Peg {
+  claim result.is_holding() and result.loads.size == 0
+  claim result.cue == cue and result.overload_steps == overload_steps
+
   Peg { strength: from_thousandths(1), overload_steps, cue }
 }
 
@@ -58,6 +80,9 @@ fn from_thousandths(thousandths: Int) -> F64 { F64(thousandths) / 1000.0 }
 // The fewest thousandths of a newton that `load` doesn't exceed. Multiplying can round it either
 // way, so that only gives a place to start.
 fn thousandths_to_bear(load: F64) -> Int {
+  claim F64(result - 1) / 1000.0 < load <= F64(result) / 1000.0
+  claim if load > 0.0 { result >= 1 }
+
   var thousandths = (load * 1000.0).ceil().to_int() else panic("no cloth pulls that hard")
   while from_thousandths(thousandths) < load { thousandths += 1 }
   while from_thousandths(thousandths - 1) >= load { thousandths -= 1 }
@@ -77,6 +102,9 @@ pub fn Peg.is_holding(self) -> Bool {
 
 // How many steps after its cue it let go. It's none if it has no cue, or still holds.
 pub fn Peg.delay(self) -> Int? {
+  claim (result is none) == (@cue is none or @is_holding())
+  claim if result is some(steps) { steps >= 0 and @cue == @steps_held - steps }
+
   if @is_holding() { return none }
   @steps_held - (try @cue)
 }
@@ -100,7 +128,12 @@ pub fn Peg.bear(edit self, load: F64) {
     @early_streak.add(load)
     @early_streak.keep_over(@strength)
     if @early_streak.steps() == @overload_steps {
-      @strength = from_thousandths(thousandths_to_bear(@early_streak.least_load()))
+      thousandths = thousandths_to_bear(@early_streak.least_load())
+      prove thousandths >= 1
+      prove ends_overloaded(@loads + [load], F64(thousandths - 1) / 1000.0, @overload_steps)
+      @strength = from_thousandths(thousandths)
+      @thousandths = proof_only(thousandths)
+      @needed_at = proof_only(@steps_held + 1)
       @early_streak.keep_over(@strength)
     }
 

@@ -19,7 +19,21 @@ pub fn refusal(plan: Scene, count: TakeCount) -> Refusal? {
 // `missed` counts the cued pegs that held, and `worst_delay` is in steps.
 pub data Take { seed: Int, missed: Int, worst_delay: Int }
 
+spec fn is_verdict(verdict: Take, pegs: [Peg]) -> Bool {
+  verdict.missed == pegs.count(peg => peg.cue is not none and peg.is_holding())
+    and every peg in pegs { (peg.delay() else 0) <= verdict.worst_delay }
+    and (verdict.worst_delay == 0 or any peg in pegs { peg.delay() == verdict.worst_delay })
+}
+
+pub spec fn is_better(one: Take, other: Take) -> Bool {
+  if one.missed != other.missed { return one.missed < other.missed }
+  if one.worst_delay != other.worst_delay { return one.worst_delay < other.worst_delay }
+  one.seed < other.seed
+}
+
 fn judge(seed: Int, pegs: [Peg]) -> Take {
+  claim is_verdict(result, pegs) and result.seed == seed
+
   Take {
     seed,
     missed: pegs.count(peg => peg.cue is not none and peg.is_holding()),
@@ -27,15 +41,20 @@ fn judge(seed: Int, pegs: [Peg]) -> Take {
   }
 }
 
-pub fn rehearse(plan: Scene) -> Take {
-  var garden = Garden(plan)
+pub fn rehearse(plan: Scene, seed: Int) -> Take {
+  claim result.seed == seed
+  claim before Garden.new(made) { identical(made, Scene { ..plan, seed }) }
+
+  var garden = Garden(Scene { ..plan, seed })
   garden.advance_to(plan.last_step())
   pegs = garden.sheets.flat_map(sheet => sheet.fastenings.map(fastening => fastening.peg))
-  judge(plan.seed, pegs)
+  judge(seed, pegs)
 }
 
 pub fn best(tried: [Take]) -> Take {
   require tried.size >= 1
+
+  claim tried.has(result) and every other in tried { not is_better(other, result) }
 
   tried.min_by(each => (each.missed, each.worst_delay, each.seed)) else panic("there's a take")
 }
