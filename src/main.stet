@@ -46,7 +46,6 @@ fn pick_take(plan: Scene, count: TakeCount) -> Int {
 
   var tried = List<Take>()
   for at in 0..count {
-    invariant tried.size == at
     invariant every done, each in tried {
       each == takes.rehearse(plan, plan.seed + done) and each.seed == plan.seed + done
     }

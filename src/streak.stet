@@ -77,16 +77,7 @@ pub fn Streak.keep_over(edit self, strength: F64) {
   claim every at in @loads.size - @steps()..@loads.size { @loads[at] > strength }
   claim @steps() == (old self).steps() or @loads[@loads.size - @steps() - 1] <= strength
 
-  while @floors.first() is some(first) and first.load <= strength {
-    invariant are_floors(@floors.items(), @loads, @loads.size)
-    invariant if @floors.size > 0 { @floors[0].since >= @steps_seen - (old self).steps() }
-    invariant {
-      start = if @floors.size > 0 { @floors[0].since } else { @steps_seen }
-      start == @steps_seen - (old self).steps() or @loads[start - 1] <= strength
-    }
-
-    @floors.pop_front()
-  }
+  while @floors.first() is some(first) and first.load <= strength { @floors.pop_front() }
 }
 
 test "a streak agrees with a plain list of loads" (steps: List<(u8, u8?)>) {
