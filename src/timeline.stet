@@ -58,6 +58,8 @@ fn releases(sheets: [Sheet]) -> List<Release> {
     }
   }
 
+  // Stating this before the sort keeps the proof quick.
+  prove every at, sheet in sheets { lists_open(found, at, sheet.fastenings) }
   found.sorted_by(release => release.peg.steps_held)
 }
 
