@@ -1,12 +1,14 @@
 # Notes
 
 ## Open questions about the spec
-None.
+- Should a shot in which a peg lets go be looped in some other way, such as by turning before it
+  does? Played backward, the peg would take hold again, which SPEC.md rules out (rule 2). So for now
+  `--loop` refuses such a shot.
 
 ## Rules that must always hold
 1. A peg lets go only after its load has exceeded its strength for the set number of steps in a
    row. One step at or under its strength starts the count again.
-2. A peg that has let go never takes hold again.
+2. A peg that has let go never takes hold again, even on a loop's way back.
 3. While a peg holds, its bit of the sheet stays on the line, in the lead-in too.
 4. When a peg lets go, the pegs that are left take its load.
 5. The stripes stay where they were woven, however the cloth moves.
@@ -24,6 +26,9 @@ None.
     strengths and seed into the scene gives the same frames and timeline, byte for byte.
 14. No take that was tried is better than the one that's saved. The folder's earlier run is left
     alone until the best is known.
+15. Played round and round, a loop never jumps or pauses: each picture is the shot's next or previous
+    frame, byte for byte. The way back adds nothing to any load.
+16. A shot that can't be looped leaves the folder as it was.
 
 ## Other rules that a user would notice
 - Fabric doesn't rip. A sheet tears free of its pegs, and stays in one piece.
@@ -51,6 +56,12 @@ None.
 - A cue is rounded to the nearest step, and upward from halfway. One that's negative is refused even
   if it would round to 0.
 - Each take's line is printed as soon as that take is done, and only cued pegs count in it.
+- A peg that lets go at the shot's very last step rules out a loop too. It's still drawn in place,
+  but the timeline would list it, and the next frame would show it holding.
+- `--loop` doesn't change which take is best. If a peg lets go in that take, the loop is refused
+  after the takes' lines are printed. A shot that has only frame 0 is refused before any take.
+- Frames' numbers have four digits, or as many as the folder's last frame needs, so a loop's names
+  can be longer than its shot's.
 - A field that the scene doesn't have is an error. The ranges of sizes, weights and speeds are
   those for which the mesh is tested.
 - A run removes `timeline.csv` and files named like `frame-0123.svg` from its folder, and no others.
