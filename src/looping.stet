@@ -1,0 +1,44 @@
+// A loop plays the shot forward and then back. It turns at the shot's last frame.
+import ./garden { Garden }
+import ./scene { Scene, frame_of_step }
+
+// Why a shot can't be looped. Sheets and pegs are numbered from 1.
+pub type Refusal = one_frame | peg_lets_go(sheet_number: Int, peg_number: Int, frame: Int)
+
+pub fn Refusal.message(self) -> LogLine {
+  match self {
+    :one_frame => "--loop needs a shot of at least two frames"
+    :peg_lets_go(sheet, peg, frame) =>
+      "--loop needs every peg to hold, but peg {peg} of sheet {sheet} lets go by frame {frame}"
+  }
+}
+
+pub fn check_length(plan: Scene) {
+  if plan.last_frame() == 0 { fail Refusal.one_frame }
+}
+
+// Runs the shot to its end, and fails as soon as a peg lets go, since on the way back it would take
+// hold again.
+pub fn run_pegged(plan: Scene, edit garden: Garden) {
+  while garden.steps_taken < plan.last_step() {
+    garden.advance_to(garden.steps_taken + 1)
+    for sheet_at, sheet in garden.sheets {
+      if sheet.fastenings.find_where(fastening => not fastening.peg.is_holding()) is some(peg_at) {
+        frame = frame_of_step(garden.steps_taken, plan.frames_per_second)
+        fail Refusal.peg_lets_go(sheet_at + 1, peg_at + 1, frame)
+      }
+    }
+  }
+}
+
+// Neither end of the shot is shown twice.
+pub fn frame_count(turn: Size) -> Int { 2 * turn }
+
+// The frame of the shot that a frame of the loop shows.
+pub fn twin(frame: Int, turn: Size) -> Int {
+  if frame <= turn { frame } else { frame_count(turn) - frame }
+}
+
+pub fn summary(turn: Size) -> Text {
+  "loop: {frame_count(turn)} frames, turning at frame {turn}\n"
+}
