@@ -2,6 +2,7 @@ import cli
 import io
 import system
 import ./garden { Garden, is_at_step }
+import ./looping
 import ./picture { Stage }
 import ./scene { Scene, step_of_frame }
 import ./sheet { Sheet }
@@ -15,9 +16,12 @@ data Options {
   out: cli.File?,     // save the frames and timeline.csv in this folder
   seed: Int?,         // use this seed in place of the scene's
   takes: TakeCount?,  // try N seeds, counting up, and use the one that best keeps the cues
+  is_loop: Bool,      // run the frames forward and then back, for a shot whose pegs all hold
 }
 
-Options is cli.Cli { scene as "SCENE", out as "-o --out FOLDER" }
+Options is cli.Cli {
+  scene as "SCENE", out as "-o --out FOLDER", is_loop as "--loop"
+}
 
 // Every garden is made from the scene that was read, with at most its seed changed.
 claim before Garden.new(plan) {
@@ -59,7 +63,7 @@ fn pick_take(plan: Scene, count: TakeCount) -> Int {
   seed
 }
 
-fn film(plan: Scene, edit garden: Garden, output: Shot) {
+fn film(plan: Scene, edit garden: Garden, output: Shot, is_loop: Bool) {
   proved require identical(garden.scene, plan) and garden.steps_taken == 0
 
   claim identical(garden.scene, plan)
@@ -87,12 +91,18 @@ fn film(plan: Scene, edit garden: Garden, output: Shot) {
   claim before Shot.save_timeline(_, text) { last timeline.csv returned rows and rows == text }
   claim if succeeds { Shot.save_timeline returned _ }
 
+  last_saved = if is_loop { looping.frame_count(plan.last_frame()) - 1 } else { plan.last_frame() }
   stage = Stage(plan, garden.line)
   for frame in 0..=plan.last_frame() {
     invariant garden.steps_taken <= step_of_frame(frame, plan.frames_per_second)
 
     garden.advance_to(step_of_frame(frame, plan.frames_per_second))
-    output.save_frame(frame, plan.last_frame(), stage.frame(garden))
+    output.save_frame(frame, last_saved, stage.frame(garden))
+  }
+
+  // A loop's way back is copied from the folder, so no frame is kept in memory or drawn twice.
+  for frame in plan.last_frame() + 1..=last_saved {
+    output.copy_frame(looping.twin(frame, plan.last_frame()), frame, last_saved)
   }
 
   output.save_timeline(timeline.csv(garden.sheets, plan.frames_per_second))
@@ -119,17 +129,28 @@ fn animate(plan: Scene, options: Options) {
 
   var garden = Garden(plan)
   if options.out is some(folder) {
-    film(plan, edit garden, shot.prepare(folder.path(), options.scene.path()))
+    // Only running the shot shows whether it can be looped, and the folder is left alone till then.
+    if options.is_loop {
+      var trial = copy garden
+      looping.run_pegged(plan, edit trial)
+    }
+
+    film(plan, edit garden, shot.prepare(folder.path(), options.scene.path()), options.is_loop)
+  } else if options.is_loop {
+    looping.run_pegged(plan, edit garden)
   } else {
     garden.advance_to(plan.last_step())
   }
 
   io.write_stdout(timeline.summary(garden.sheets, plan.frames_per_second))
+  if options.is_loop { io.write_stdout(looping.summary(plan.last_frame())) }
 }
 
 fn report(exit_code: u8, message: Str) -> u8 {
   io.report(exit_code, "laundry: {system.unquoted_line(message)}")
 }
+
+fn report_bad_option(message: LogLine) -> u8 { cli.report(cli.invalid("laundry", message)) }
 
 fn main() -> u8 {
   // The folder isn't touched until the best take is known, and that's the one that's run.
@@ -148,14 +169,20 @@ fn main() -> u8 {
 
   options = cli.read<Options>("laundry") catch e { return cli.report(e) }
   var plan = read_scene(options) catch e { return report(2, "{e}") }
+  if options.is_loop {
+    looping.check_length(plan) catch e { return report_bad_option(e.message()) }
+  }
+
   if options.takes is some(count) {
-    if takes.refusal(plan, count) is some(refusal) {
-      return cli.report(cli.invalid("laundry", refusal.message))
-    }
+    if takes.refusal(plan, count) is some(refusal) { return report_bad_option(refusal.message) }
 
     plan.seed = pick_take(plan, count) catch e { return report(1, "{e}") }
   }
 
-  animate(plan, options) catch e { return report(1, "{e}") }
+  animate(plan, options) catch e {
+    if e is looping.Refusal(refusal) { return report_bad_option(refusal.message()) }
+    return report(1, "{e}")
+  }
+
   0
 }

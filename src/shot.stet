@@ -38,6 +38,10 @@ pub fn Shot.save_frame(self, frame: Int, last_frame: Int, svg: Str) {
   io.save("{@folder}/{frame_name(frame, last_frame)}", svg)
 }
 
+pub fn Shot.copy_frame(self, from: Int, to: Int, last_frame: Int) {
+  io.copy_file("{@folder}/{frame_name(from, last_frame)}", "{@folder}/{frame_name(to, last_frame)}")
+}
+
 pub fn Shot.save_timeline(self, csv: Str) { io.save("{@folder}/{timeline_name}", csv) }
 
 expect frame_name(7, 9999) == "frame-0007.svg" and frame_name(7, 10_000) == "frame-00007.svg"
