@@ -647,3 +647,40 @@ test "the best take can't be looped if a peg keeps its cue" with scenarios {
     stdout: "seed 1: 0 missed, worst delay 0.008 s\nbest take: seed 1\n",
   )
 }
+
+// A short scene whose pegs all hold.
+fn pegged(last_frame: Int, color: Str) -> Text { brief(last_frame, color).replace("1e-6", "50") }
+
+test "a loop replaces a longer run, and is replaced by a shorter one" with scenarios {
+  with_tool(() => {
+    write_file("long.json", pegged(6, "blue"))
+    write_file("short.json", pegged(2, "red"))
+    expect run_command("short.json --out alone").exit_code == 0
+    expect run_command("long.json --out shot").exit_code == 0
+    expect run_command("short.json --loop --out shot").exit_code == 0
+    expect saved_frames("shot") == there_and_back(saved_frames("alone"))
+    expect run_command("short.json --out shot").exit_code == 0
+    expect saved_frames("shot") == saved_frames("alone")
+  })
+}
+
+test "whatever fails, a loop that has a timeline has its whole way back" with scenarios {
+  with_tool(() => {
+    write_file("scene.json", pegged(2, "red"))
+    expect run_command("scene.json --out plain").exit_code == 0
+    outcome = simulate(() => run_command("scene.json --loop --out shot"))
+    if outcome.exit_code == 0 or read_file("shot/timeline.csv") is not none {
+      expect saved_frames("shot") == there_and_back(saved_frames("plain"))
+      expect read_file("shot/timeline.csv") == read_file("plain/timeline.csv")
+    }
+  })
+}
+
+test "a loop's way back is never copied from another run's frames" with scenarios {
+  set_time_limit(120s)
+  with_tool(() => {
+    write_file("first.json", pegged(2, "blue"))
+    write_file("second.json", pegged(1, "red"))
+    check_concurrent("first.json --loop --out shot", "second.json --out shot")
+  })
+}
