@@ -161,10 +161,35 @@ fn Garden.step(edit self) {
   @wind.advance_to(seconds_at(@steps_taken))
 }
 
+// For claims, like `stepped`.
+fn one_step_later(take garden: Garden) -> Garden {
+  var next = garden
+  next.step()
+  next
+}
+
+pub spec fn steps_later(garden: Garden, steps: Int) -> Garden {
+  if steps <= 0 { garden } else { one_step_later(steps_later(garden, steps - 1)) }
+}
+
+// Stopping on the way, as to draw a frame, doesn't change where a garden ends up.
+pub proof fn steps_add_up(garden: Garden, first: Int, more: Int) {
+  require first >= 0 and more >= 0
+
+  claim identical(steps_later(steps_later(garden, first), more), steps_later(garden, first + more))
+
+  if more > 0 { steps_add_up(garden, first, more - 1) }
+}
+
 pub fn Garden.advance_to(edit self, step: Int) {
   claim identical(@scene, old @scene) and @steps_taken == max(old @steps_taken, step)
   claim keeps_open(old @sheets, @sheets)
   claim Garden.step.calls.size == @steps_taken - old @steps_taken
+  claim identical(self, steps_later(old self, @steps_taken - old @steps_taken))
 
-  while @steps_taken < step { @step() }
+  while @steps_taken < step {
+    invariant identical(self, steps_later(old self, @steps_taken - old @steps_taken))
+
+    @step()
+  }
 }

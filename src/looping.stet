@@ -1,6 +1,7 @@
 // A loop plays the shot forward and then back. It turns at the shot's last frame.
-import ./garden { Garden }
+import ./garden { Garden, steps_add_up, steps_later }
 import ./scene { Scene, frame_of_step }
+import ./sheet { Sheet }
 
 // Why a shot can't be looped. Sheets and pegs are numbered from 1.
 pub type Refusal = one_frame | peg_lets_go(sheet_number: Int, peg_number: Int, frame: Int)
@@ -14,13 +15,32 @@ pub fn Refusal.message(self) -> LogLine {
 }
 
 pub fn check_length(plan: Scene) {
+  claim fails == (plan.last_frame() == 0)
+
   if plan.last_frame() == 0 { fail Refusal.one_frame }
+}
+
+pub spec fn are_pegged(sheets: [Sheet]) -> Bool {
+  every sheet in sheets {
+    every fastening in sheet.fastenings { fastening.peg.is_holding() }
+  }
 }
 
 // Runs the shot to its end, and fails as soon as a peg lets go, since on the way back it would take
 // hold again.
 pub fn run_pegged(plan: Scene, edit garden: Garden) {
+  proved require garden.steps_taken == 0 and are_pegged(garden.sheets)
+
+  claim identical(garden, steps_later(old garden, garden.steps_taken))
+  claim succeeds == are_pegged(garden.sheets)
+  claim garden.steps_taken <= plan.last_step()
+  claim if succeeds { garden.steps_taken == plan.last_step() }
+
   while garden.steps_taken < plan.last_step() {
+    invariant identical(garden, steps_later(old garden, garden.steps_taken))
+    invariant are_pegged(garden.sheets)
+
+    proof steps_add_up(old garden, garden.steps_taken, 1)
     garden.advance_to(garden.steps_taken + 1)
     for sheet_at, sheet in garden.sheets {
       if sheet.fastenings.find_where(fastening => not fastening.peg.is_holding()) is some(peg_at) {
@@ -37,6 +57,14 @@ pub fn frame_count(turn: Size) -> Int { 2 * turn }
 // The frame of the shot that a frame of the loop shows.
 pub fn twin(frame: Int, turn: Size) -> Int {
   if frame <= turn { frame } else { frame_count(turn) - frame }
+}
+
+// Played round and round, each picture is the shot's next or previous frame.
+pub proof fn never_jumps(frame: Size, turn: Size) {
+  require frame < frame_count(turn)
+
+  claim 0 <= twin(frame, turn) <= turn
+  claim (twin((frame + 1) % frame_count(turn), turn) - twin(frame, turn)).abs() == 1
 }
 
 pub fn summary(turn: Size) -> Text {

@@ -1,8 +1,8 @@
 import cli
 import io
 import system
-import ./garden { Garden, is_at_step }
-import ./looping
+import ./garden { Garden, is_at_step, steps_add_up, steps_later }
+import ./looping { are_pegged }
 import ./picture { Stage }
 import ./scene { Scene, step_of_frame }
 import ./sheet { Sheet }
@@ -66,8 +66,13 @@ fn pick_take(plan: Scene, count: TakeCount) -> Int {
 fn film(plan: Scene, edit garden: Garden, output: Shot, is_loop: Bool) {
   proved require identical(garden.scene, plan) and garden.steps_taken == 0
 
+  // No peg lets go in a loop, so none is seen to take hold again.
+  proved require if is_loop { plan.last_frame() >= 1 }
+  proved require if is_loop { are_pegged(steps_later(garden, plan.last_step()).sheets) }
+
   claim identical(garden.scene, plan)
   claim if succeeds { garden.steps_taken == plan.last_step() }
+  claim identical(garden, steps_later(old garden, garden.steps_taken))
 
   claim before Stage.new(staged, line) {
     identical(staged, plan) and identical(line, old garden.line)
@@ -82,9 +87,27 @@ fn film(plan: Scene, edit garden: Garden, output: Shot, is_loop: Bool) {
       and drawn.steps_taken == step_of_frame(number, plan.frames_per_second)
   }
 
+  // Only a loop has a way back. It follows the shot's last frame, and counts down from the one
+  // before that.
+  claim before Shot.copy_frame(_, from, to, _) {
+    is_loop
+      and Shot.save_frame.calls.size == plan.last_frame() + 1
+      and from == plan.last_frame() - 1 - Shot.copy_frame.calls.size
+      and to == plan.last_frame() + 1 + Shot.copy_frame.calls.size
+      and from == looping.twin(to, plan.last_frame())
+  }
+
+  // Every frame's name is as long as the last one's.
+  spec last_named = if is_loop { 2 * plan.last_frame() - 1 } else { plan.last_frame() }
+  claim before Shot.save_frame(_, _, last, _) { last == last_named }
+  claim before Shot.copy_frame(_, _, _, last) { last == last_named }
+
   // The timeline is saved only once every frame has been.
   claim before Shot.save_timeline(_, _) {
-    Shot.save_frame.calls.size == plan.last_frame() + 1 and Shot.save_frame never failed
+    Shot.save_frame.calls.size == plan.last_frame() + 1
+      and Shot.save_frame never failed
+      and Shot.copy_frame.calls.size == last_named - plan.last_frame()
+      and Shot.copy_frame never failed
   }
 
   // A run that succeeds has saved its timeline, just as it was written out.
@@ -95,7 +118,10 @@ fn film(plan: Scene, edit garden: Garden, output: Shot, is_loop: Bool) {
   stage = Stage(plan, garden.line)
   for frame in 0..=plan.last_frame() {
     invariant garden.steps_taken <= step_of_frame(frame, plan.frames_per_second)
+    invariant identical(garden, steps_later(old garden, garden.steps_taken))
 
+    spec steps = step_of_frame(frame, plan.frames_per_second) - garden.steps_taken
+    proof steps_add_up(old garden, garden.steps_taken, steps)
     garden.advance_to(step_of_frame(frame, plan.frames_per_second))
     output.save_frame(frame, last_saved, stage.frame(garden))
   }
@@ -113,6 +139,8 @@ spec fn are_at_step(sheets: [Sheet], plan: Scene, step: Int) -> Bool {
 }
 
 fn animate(plan: Scene, options: Options) {
+  proved require if options.is_loop { plan.last_frame() >= 1 }
+
   // A run has one garden.
   claim before Garden.new(made) { Garden.new.calls.size == 0 and identical(made, plan) }
 
@@ -126,6 +154,17 @@ fn animate(plan: Scene, options: Options) {
   }
 
   claim if succeeds and options.out is not none { film returned _ }
+
+  // A loop is only saved or summed up if its pegs all hold, and till that's known the folder is
+  // left alone.
+  claim before film(_, _, _, is_loop) { is_loop == options.is_loop }
+  claim before shot.prepare(_, _) {
+    if options.is_loop { looping.run_pegged returned _ }
+  }
+
+  claim before timeline.summary(sheets, _) {
+    if options.is_loop { are_pegged(sheets) }
+  }
 
   var garden = Garden(plan)
   if options.out is some(folder) {
