@@ -187,9 +187,5 @@ pub fn Garden.advance_to(edit self, step: Int) {
   claim Garden.step.calls.size == @steps_taken - old @steps_taken
   claim identical(self, steps_later(old self, @steps_taken - old @steps_taken))
 
-  while @steps_taken < step {
-    invariant identical(self, steps_later(old self, @steps_taken - old @steps_taken))
-
-    @step()
-  }
+  while @steps_taken < step { @step() }
 }

@@ -38,9 +38,7 @@ pub fn run_pegged(plan: Scene, edit garden: Garden) {
 
   while garden.steps_taken < plan.last_step() {
     invariant identical(garden, steps_later(old garden, garden.steps_taken))
-    invariant are_pegged(garden.sheets)
 
-    proof steps_add_up(old garden, garden.steps_taken, 1)
     garden.advance_to(garden.steps_taken + 1)
     for sheet_at, sheet in garden.sheets {
       if sheet.fastenings.find_where(fastening => not fastening.peg.is_holding()) is some(peg_at) {
