@@ -376,3 +376,39 @@ test "cued pegs run as their strengths would, and a thousandth weaker, each woul
     }
   }
 }
+
+// A bed sheet that streams along the line, with these strengths or cues.
+fn streaming(pegs: Str) -> Scene {
+  source = `
+    {
+      "seconds": 4,
+      "wind": {"gusts": [{"start": 0, "seconds": 12, "speed": 12, "heading": 0}]},
+      "sheets": [{"width_cm": 200, "height_cm": 200, "pegs": [PEGS]}]
+    }
+    `
+
+  scene.parse(source.replace("PEGS", pegs)) catch e { panic("{e}") }
+}
+
+test "a peg that lets go in a wind along the line doesn't jolt its neighbors" {
+  set_time_limit(120s)
+  overload_steps = each(30, 1)
+  sheet = after_run(Scene { ..streaming(`500, {"cue": 2}, 500`), overload_steps }).sheets[0]
+  expect sheet.fastenings.map(fastening => fastening.peg.is_holding()) == [true, false, true]
+  expect sheet.fastenings.all(fastening => fastening.peg.peak_load < 200.0)
+}
+
+test "a sheet streams on downwind as its pegs let go one by one" {
+  set_time_limit(120s)
+  var garden = Garden(Scene { ..streaming(`500, {"cue": 2.6}, {"cue": 2.3}, {"cue": 2}`), seed: 2 })
+  var tail = 0.0
+  for frame in 0..=96 {
+    garden.advance_to(25 * frame)
+    next = try garden.sheets[0].cloth.nodes.map(node => node.position.x).max()
+    expect next > tail - 0.4  // Even if no peg lets go late, it flaps back by about 25 cm.
+    tail = next
+  }
+
+  expect garden.sheets[0].pegs_left() == 1
+  expect garden.sheets[0].fastenings.all(fastening => fastening.peg.peak_load < 200.0)
+}

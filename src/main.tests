@@ -684,3 +684,23 @@ test "a loop's way back is never copied from another run's frames" with scenario
     check_concurrent("first.json --loop --out shot", "second.json --out shot")
   })
 }
+
+test "a peg's peak comes from the gale, and not from its neighbor letting go" with scenarios {
+  set_time_limit(120s)
+  source = `
+    {
+      "seconds": 3.5, "seed": 2, "lead_in_seconds": 1, "overload_steps": 1800,
+      "wind": {"breeze": 12, "heading": 0, "gusts": [{"start": 0, "seconds": 1.5, "speed": 25}]},
+      "sheets": [{"width_cm": 200, "height_cm": 200, "pegs": [500, 0.001, 500]}]
+    }
+    `
+
+  summary = """
+    sheet 1 stayed on the line
+      peg 1: strength 500 N, peak load 310.28 N, held
+      peg 2: strength 0.001 N, peak load 131.99 N, let go at 3.000 s (frame 72)
+      peg 3: strength 500 N, peak load 65.91 N, held
+    """
+
+  expect_summary(source, summary)
+}
