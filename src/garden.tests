@@ -412,3 +412,22 @@ test "a sheet streams on downwind as its pegs let go one by one" {
   expect garden.sheets[0].pegs_left() == 1
   expect garden.sheets[0].fastenings.all(fastening => fastening.peg.peak_load < 200.0)
 }
+
+test "after pegs let go in a gale, the one that's left bears the sheet as if it always had" {
+  set_time_limit(120s)
+  (breeze, weight_gsm) = each((50.0, 20.0), (25.0, 300.0))
+  sheet = SheetPlan { ..pegged(200, 200, 3), weight_gsm, pegs: rated([unbreakable, 1e-9, 1e-9]) }
+  wind = Forecast { breeze, heading: 0.0 }
+  scene = Scene { seconds: 3.5, lead_in_seconds: 1.0, overload_steps: 300, wind, sheets: [sheet] }
+  torn = after_run(scene).sheets[0]
+  lone = after_run(Scene { ..scene, sheets: [SheetPlan { ..sheet, pegs: rated([unbreakable]) }] })
+  expect torn.fastenings[0].peg.peak_load < 1.5 * lone.sheets[0].fastenings[0].peg.peak_load
+
+  // It doesn't stay stretched, either.
+  for row in 0..=40 {
+    for column in 0..=40 {
+      span = torn.cloth.position(column, row) - torn.cloth.position(0, 0)
+      expect span.length() <= 1.11 * 0.05 * F64(column).hypot(F64(row))
+    }
+  }
+}

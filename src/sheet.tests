@@ -1,6 +1,7 @@
 import sim
 import tasks
 import ./peg { Strength }
+import ./scene { GramsPerSquareMeter }
 import ./wind { Forecast, Speed }
 
 const washing_line = Line { length: 3.0, height: 2.0 }
@@ -195,4 +196,54 @@ test "a sheet that's too heavy for the air to slow falls 1.23 m in half a second
   start = sum_of_positions(sheet.cloth)
   for _ in 0..=300 { sheet.step(Wind(calm, 1)) }  // The pegs hold it for the first step.
   expect ((start - sum_of_positions(sheet.cloth)).y / 25.0).is_near(0.5 * 9.81 * 0.25, 0.005)
+}
+
+// When a peg lets go. The late ones are under test, and the early ones set the scene.
+type Fate = holds | goes_early | goes_late
+type Fates = List<Fate> where it.size <= 4
+type EarlyStep = Int where 1 <= it < late_step
+type Side = F64 where 1.0 <= it <= 2.0
+type Veer = F64 where -90.0 <= it <= 90.0
+type Strong = F64 where 8.0 <= it <= 50.0
+
+const late_step = 240
+
+fn total_load(sheet: Sheet) -> F64 { sheet.fastenings.sum(fastening => fastening.load) }
+
+test "a sheet whose pegs let go carries on at first much as one whose pegs hold" (
+  between: Fates,
+  early_step: EarlyStep,
+  width: Side,
+  height: Side,
+  weight_gsm: GramsPerSquareMeter,
+  breeze: Strong,
+  veer: Veer,
+  seed: Int,
+) {
+  fates = [Fate.holds] + between + [Fate.goes_late]
+  mass = width * height * weight_gsm / 1000.0
+  cut = Cut { width, height, mass, columns: 12.round_up(peg_gaps(fates.size)), rows: 12 }
+  var sheets = [1e-9, unbreakable].map(late_strength => {
+    pegs = fates.map(fate => match fate {
+      :holds => Peg(unbreakable, 1)
+      :goes_early => Peg(1e-9, early_step)
+      :goes_late => Peg(late_strength, late_step)
+    })
+
+    Sheet.hang(washing_line, 0.6, cut, pegs)
+  })
+
+  wind = Wind(Forecast { breeze, heading: each(0.0, 180.0) + veer }, seed)
+  var most_load = 0.0
+  for step in 1..=late_step + 3 {
+    for edit sheet in sheets { sheet.step(wind) }
+    (torn, held) = (sheets[0], sheets[1])
+    most_load = max(most_load, total_load(held))
+    if step <= late_step { continue }
+
+    // The pegs that are left have only the others' load to take, and only the wind can speed the
+    // cloth up by much.
+    expect total_load(torn) < 2.0 * (most_load + 9.81 * mass)
+    expect torn.cloth.speed() < held.cloth.speed() + breeze
+  }
 }
