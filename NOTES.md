@@ -10,7 +10,8 @@
    row. One step at or under its strength starts the count again.
 2. A peg that has let go never takes hold again, even on a loop's way back.
 3. While a peg holds, its bit of the sheet stays on the line, in the lead-in too.
-4. When a peg lets go, the pegs that are left take its load.
+4. When a peg lets go, the cloth doesn't jump, and the pegs that are left take its load, with no
+   false spike.
 5. The stripes stay where they were woven, however the cloth moves.
 6. No cloth sinks below the ground, even in the lead-in.
 7. The same scene and seed give the same frames, and a timeline that agrees with them.
@@ -34,6 +35,10 @@
 - Fabric doesn't rip. A sheet tears free of its pegs, and stays in one piece.
 - Cloth is stiff over a few centimeters, so a closely pegged sheet that reaches the ground can prop
   itself against its pegs.
+- Cloth stays within 110% of its flat distance from the nearest peg that holds. If it's further than
+  that when a peg lets go, it has another tenth to swing in, and is drawn in at 40 cm a second.
+- A sheet that swings or flies out onto the pegs that are left cracks like a whip when it comes
+  taut. That load is real, and counts.
 - Cloth collides only with the ground. It passes through itself, other sheets, the posts and the line.
 - The line sags by a twentieth of its height, or a tenth of its length if that's less. It doesn't sway.
 - A sheet takes up 90% of its width on the line, with 30 cm between sheets. One that's longer than

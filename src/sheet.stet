@@ -16,8 +16,11 @@ pub const gather = 0.9
 
 const ground_friction = 0.6
 
-// No node gets further from its nearest peg than this times their distance on the flat cloth.
+// A peg's reach to a node is this times their distance on the flat cloth.
 const greatest_stretch = 1.1
+
+// A tether that was paid out is taken in at this many meters a second, too slowly to jolt its peg.
+const take_in_speed = 0.4
 
 // Newly hung cloth has settled once a whole swing stays under this many meters a second. It's given
 // ten seconds at most.
@@ -28,10 +31,18 @@ const most_settling_rounds = 10 * ticks_per_second / ticks_per_settling_round
 // A peg, with the node that it grips and its place on the line.
 pub data Fastening { peg: Peg, node: Size, x: F64, load: F64 = 0.0 }
 
+// In a gale the links alone give too much, so each node is also tethered to its nearest peg. A
+// tether is as long as the peg's reach, unless it has been paid out further.
+type Tethers {
+  pegs: List<Int?>,     // for each column
+  paid_out: List<F64>,  // for each node, in meters
+}
+
 pub type Sheet {
   pub readonly line: Line,
   pub readonly cloth: Cloth,
   pub readonly fastenings: List<Fastening>,
+  tethers: Tethers,
 }
   claim are_apart(@fastenings, @cloth.nodes.size)
   claim is_above_ground(@cloth.nodes)
@@ -114,29 +125,63 @@ fn nearest_pegs(cut: Cut, fastenings: [Fastening]) -> List<Int?> {
   })
 }
 
-// In a gale the links alone give too much. This draws back any node that's out of a peg's reach,
-// and adds the pull to that peg's total.
-fn tether(
+fn Tethers.new(cut: Cut, fastenings: [Fastening]) -> Tethers {
+  Tethers { pegs: nearest_pegs(cut, fastenings), paid_out: List.filled(cut.node_count(), 0.0) }
+}
+
+inline fn reach_squared(cut: Cut, fastening: Fastening, column: Int, row: Int) -> F64 {
+  across = F64(column - fastening.node) * cut.width / F64(cut.columns)
+  down = F64(row) * cut.height / F64(cut.rows)
+  greatest_stretch * greatest_stretch * (across * across + down * down)
+}
+
+// Moves the tethers of pegs that have let go to those that are left. Cloth skews as it streams, so
+// a node may be out of its new peg's reach. Its tether is then paid out, with room to swing, since
+// one that was too short or just taut would yank the cloth back in a single tick.
+fn Tethers.hand_over(edit self, cloth: Cloth, fastenings: [Fastening], line: Line) {
+  for column, peg_at in nearest_pegs(cloth.cut, fastenings) {
+    if peg_at == @pegs[column] { continue }
+    @pegs[column] = peg_at
+    at = peg_at else continue
+    for row in 0..=cloth.cut.rows {
+      span = cloth.position(column, row) - line.point_at(fastenings[at].x)
+      is_too_far = span.length_squared() > reach_squared(cloth.cut, fastenings[at], column, row)
+      @paid_out[cloth.cut.index(column, row)] = if is_too_far {
+        greatest_stretch * span.length()
+      } else {
+        0.0
+      }
+    }
+  }
+}
+
+// For one tick, draws back any node that's past the end of its tether, and adds the pull to that
+// peg's total.
+fn Tethers.pull(
+  edit self,
   edit cloth: Cloth,
   fastenings: [Fastening],
   line: Line,
-  nearest: [Int?],
   edit strayed: [Vector],
 ) {
   claim cloth.nodes.size == old cloth.nodes.size
 
   cut = cloth.cut
-  for column, peg_at in nearest {
+  for column, peg_at in @pegs {
     at = peg_at else continue
     anchor = line.point_at(fastenings[at].x)
-    across = F64(column - fastenings[at].node) * cut.width / F64(cut.columns)
     for row in 0..=cut.rows {
-      down = F64(row) * cut.height / F64(cut.rows)
-      reach_squared = greatest_stretch * greatest_stretch * (across * across + down * down)
+      var length_squared = reach_squared(cut, fastenings[at], column, row)
+      edit paid_out = @paid_out[cut.index(column, row)]
+      if paid_out > 0.0 {
+        length_squared = max(length_squared, paid_out * paid_out)
+        paid_out -= take_in_speed / F64(ticks_per_second)
+      }
+
       edit node = cloth.nodes[cut.index(column, row)]
       span = node.position - anchor
-      if not span.length_squared() > reach_squared { continue }
-      excess = span.scale(1.0 - (reach_squared / span.length_squared()).sqrt())
+      if not span.length_squared() > length_squared { continue }
+      excess = span.scale(1.0 - (length_squared / span.length_squared()).sqrt())
       node.position -= excess
       strayed[at] += excess
     }
@@ -146,6 +191,7 @@ fn tether(
 // Moves the cloth on, and returns how far in all each peg had to pull the cloth back.
 fn run_ticks(
   edit cloth: Cloth,
+  edit tethers: Tethers,
   drafts: [Draft],
   fastenings: [Fastening],
   line: Line,
@@ -157,12 +203,12 @@ fn run_ticks(
   claim is_above_ground(cloth.nodes) and is_pegged(cloth.nodes, fastenings, line)
 
   var strayed = List.filled(fastenings.size, vector(0.0, 0.0, 0.0))
-  nearest = nearest_pegs(cloth.cut, fastenings)
+  tethers.hand_over(cloth, fastenings, line)
   for done in 0..ticks {
     invariant done == 0 or is_not_buried(cloth.nodes) and is_pegged(cloth.nodes, fastenings, line)
 
     cloth.tick(drafts)
-    tether(edit cloth, fastenings, line, nearest, edit strayed)
+    tethers.pull(edit cloth, fastenings, line, edit strayed)
     land(edit cloth.nodes)
     hold(edit cloth.nodes, fastenings, line, edit strayed)
   }
@@ -175,7 +221,7 @@ fn run_ticks(
 // Lets newly hung cloth find its shape in still air, so that the run doesn't begin with a jolt that
 // could open a peg. A swing is fastest at its lowest, so the cloth is stopped whenever it begins to
 // slow, until it hardly swings at all (kinetic damping).
-fn settle(edit cloth: Cloth, fastenings: [Fastening], line: Line) {
+fn settle(edit cloth: Cloth, edit tethers: Tethers, fastenings: [Fastening], line: Line) {
   proved require are_apart(fastenings, cloth.nodes.size)
 
   claim cloth.nodes.size == old cloth.nodes.size
@@ -186,7 +232,7 @@ fn settle(edit cloth: Cloth, fastenings: [Fastening], line: Line) {
   for done in 0..most_settling_rounds {
     invariant done == 0 or is_above_ground(cloth.nodes) and is_pegged(cloth.nodes, fastenings, line)
 
-    _ = run_ticks(edit cloth, still_air, fastenings, line, ticks_per_settling_round)
+    _ = run_ticks(edit cloth, edit tethers, still_air, fastenings, line, ticks_per_settling_round)
     speed = cloth.speed()
     if speed > top_speed and done + 1 < most_settling_rounds {
       top_speed = speed
@@ -229,8 +275,9 @@ pub fn Sheet.hang(line: Line, left: F64, cut: Cut, pegs: [Peg]) -> Sheet {
     x: left + gather * cut.width * (F64(at) / F64(gaps)),
   })
 
-  settle(edit cloth, fastenings, line)
-  Sheet { line, cloth, fastenings }
+  var tethers = Tethers(cut, fastenings)
+  settle(edit cloth, edit tethers, fastenings, line)
+  Sheet { line, cloth, fastenings, tethers }
 }
 
 // A step of the lead-in. The cloth moves as it does in the shot, but no load counts.
@@ -239,7 +286,7 @@ pub fn Sheet.billow(edit self, wind: Wind) {
   claim identical(@fastenings, old @fastenings)
 
   drafts = @cloth.drafts(point => wind.at(point))
-  _ = run_ticks(edit @cloth, drafts, @fastenings, @line, ticks_per_step)
+  _ = run_ticks(edit @cloth, edit @tethers, drafts, @fastenings, @line, ticks_per_step)
 }
 
 pub fn Sheet.step(edit self, wind: Wind) {
@@ -248,7 +295,7 @@ pub fn Sheet.step(edit self, wind: Wind) {
   claim every at, now in @fastenings { is_one_step_on((old @fastenings)[at], now) }
 
   drafts = @cloth.drafts(point => wind.at(point))
-  strayed = run_ticks(edit @cloth, drafts, @fastenings, @line, ticks_per_step)
+  strayed = run_ticks(edit @cloth, edit @tethers, drafts, @fastenings, @line, ticks_per_step)
   for at, edit fastening in @fastenings {
     fastening.load = @cloth.cut.force_to_shift(strayed[at]).length() / F64(ticks_per_step)
     fastening.peg.bear(fastening.load)

@@ -106,6 +106,12 @@ test "the lightest cloth keeps its size in the roughest wind" {
   expect (sheet.cloth.position(0, 4) - sheet.cloth.position(0, 0)).length() < 0.9
 }
 
+// Moves some cloth on as if it hung where the sheet does.
+fn run_on_pegs(sheet: Sheet, edit cloth: Cloth, drafts: [Draft], ticks: Int) -> List<Vector> {
+  var tethers = copy sheet.tethers
+  run_ticks(edit cloth, edit tethers, drafts, sheet.fastenings, sheet.line, ticks)
+}
+
 test "a lone peg feels all that the air and gravity do to the sheet, even at full stretch" {
   cut = Cut { ..towel, mass: 0.36 * 0.02, columns: 12, rows: 12 }
   var cloth = hang([unbreakable], cut).cloth
@@ -116,7 +122,7 @@ test "a lone peg feels all that the air and gravity do to the sheet, even at ful
 
   // In one tick from rest, the sheet's motion and the peg's pull add up to a free fall.
   drafts = cloth.drafts(_ => vector(0.0, 0.0, 0.0))
-  var total = run_ticks(edit cloth, drafts, hang([unbreakable], cut).fastenings, washing_line, 1)[0]
+  var total = run_on_pegs(hang([unbreakable], cut), edit cloth, drafts, 1)[0]
   for node in cloth.nodes { total += node.position - node.previous }
   expect (cut.force_to_shift(total) - vector(0.0, -9.81 * cut.mass, 0.0)).length() < 1e-6
 }
@@ -145,7 +151,7 @@ test "in any wind, the pegs that hold feel exactly the motion that they take fro
   var held = copy sheet.cloth, free = copy sheet.cloth
   free.tick(drafts)
   var pull = vector(0.0, 0.0, 0.0)
-  for at, strayed in run_ticks(edit held, drafts, sheet.fastenings, sheet.line, 1) {
+  for at, strayed in run_on_pegs(sheet, edit held, drafts, 1) {
     expect (strayed.length() > 0.0) == row[at]
     pull += strayed
   }
@@ -169,7 +175,7 @@ test "motion that isn't finite stops the run" {
   expect tasks.isolated(() => {
     var cloth = copy sheet.cloth
     cloth.nodes[12].position.y = height
-    run_ticks(edit cloth, drafts, sheet.fastenings, washing_line, 1)
+    run_on_pegs(sheet, edit cloth, drafts, 1)
   }) fails tasks.StopReport { .. }
 }
 
@@ -181,7 +187,7 @@ test "a peg's load is the mean force that it takes to hold the cloth through a s
   for _ in 0..100 {
     var cloth = copy sheet.cloth
     drafts = cloth.drafts(point => wind.at(point))
-    strayed = run_ticks(edit cloth, drafts, sheet.fastenings, washing_line, 4)
+    strayed = run_on_pegs(sheet, edit cloth, drafts, 4)
     sheet.step(wind)
     for at, fastening in sheet.fastenings {
       impulse = mass / 50.0 * strayed[at].length() * 2400.0
