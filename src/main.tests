@@ -704,3 +704,29 @@ test "a peg's peak comes from the gale, and not from its neighbor letting go" wi
 
   expect_summary(source, summary)
 }
+
+const three_gusts: List<Text> = [
+  `{"start": 0.5, "seconds": 6, "speed": 7, "rise": 20}`,
+  `{"start": 1, "seconds": 5, "speed": 9, "heading": 80}`,
+  `{"start": 1.5, "seconds": 6, "speed": 6, "heading": 20, "rise": 30}`,
+]
+
+test "gusts in any order give the shot of the earliest first" with scenarios {
+  set_time_limit(120s)
+  source = `
+    {
+      "seconds": 8, "wind": {"gusts": [GUSTS]},
+      "sheets": [{"width_cm": 150, "height_cm": 120, "pegs": [99, 99, 99]}]
+    }
+    `
+
+  summary = """
+    sheet 1 stayed on the line
+      peg 1: strength 99 N, peak load 13.84 N, held
+      peg 2: strength 99 N, peak load 8.78 N, held
+      peg 3: strength 99 N, peak load 6.30 N, held
+    """
+
+  gusts = each([2, 1, 0], [0, 2, 1]).map(at => three_gusts[at]).join(", ")
+  expect_summary(source.replace("GUSTS", gusts), summary)
+}
