@@ -89,3 +89,33 @@ test "all through a lead-in, the eddies keep time and move with the air" (steps:
     expect (carried - (before.mean + after.mean).scale(0.5)).length() < 1e-3
   }
 }
+
+// With so few starts and lengths, gusts overlap, and often tie.
+type Few = Int where 0 <= it <= 2
+data Draw { start: Few, length: Few, speed: Few, heading: Few?, rise: Few }
+
+fn drawn_gust(draw: Draw) -> Gust {
+  Gust {
+    start: 0.1 * F64(draw.start),
+    seconds: 1.0 + 0.3 * F64(draw.length),
+    speed: 7.0 + 1.1 * F64(draw.speed),
+    heading: draw.heading.map(turn => 50.0 * F64(turn)),
+    rise: 10.0 * F64(draw.rise),
+  }
+}
+
+test "the wind is the same to the last bit, in whatever order its gusts are listed" (
+  draws: List<Draw>,
+  seed: Int,
+) {
+  var gusts = draws.map(draw => drawn_gust(draw)), rng = random.new(seed)
+  var listed = Wind(Forecast { gusts }, seed)
+  rng.shuffle(edit gusts)
+  var shuffled = Wind(Forecast { gusts }, seed)
+  point = vector(1.0, 2.0, 0.5)
+  for step in 0..100 {
+    listed.advance_to(F64(step) / 50.0)
+    shuffled.advance_to(F64(step) / 50.0)
+    expect shuffled.at(point) == listed.at(point)
+  }
+}
