@@ -30,6 +30,7 @@
 15. Played round and round, a loop never jumps or pauses: each picture is the shot's next or previous
     frame, byte for byte. The way back adds nothing to any load.
 16. A shot that can't be looped leaves the folder as it was.
+17. The order in which gusts are listed changes nothing that's printed or saved.
 
 ## Other rules that a user would notice
 - Fabric doesn't rip. A sheet tears free of its pegs, and stays in one piece.
@@ -50,7 +51,7 @@
 - Pegs that are higher on the line's curve bear more. On a short line, a sheet's corner pegs can
   carry most of its weight.
 - A gust builds for the first quarter of its time, and dies away in the last. It takes the place of
-  the breeze, and gusts that overlap are averaged. They can be listed in any order.
+  the breeze, and gusts that overlap are averaged.
 - The wind is weaker near the ground, which drags on cloth that slides over it.
 - The running time is rounded to a whole frame, and both the start and the end get a frame.
 - The camera doesn't move, so a sheet can fly out of the picture.

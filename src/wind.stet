@@ -55,6 +55,16 @@ fn Forecast.mean_at(self, time: F64) -> Vector {
   sum + velocity(@breeze, @heading, 0.0).scale(1.0 - total_share)
 }
 
+// The last bit of a sum depends on its order, and the cloth magnifies it. So the earliest gust goes
+// first, and only gusts that blow just alike can tie.
+fn Forecast.in_order(self) -> Forecast {
+  gusts = @gusts.sorted_by(
+    gust => (gust.start, gust.seconds, gust.speed, gust.heading else @heading, gust.rise)
+  )
+
+  Forecast { ..self, gusts }
+}
+
 // A sine wave in the air. It sways at right angles to its wave vector, so air never piles up.
 data Eddy { wave: Vector, sway: Vector, phase: F64, churn: F64 }
 
@@ -92,7 +102,8 @@ pub type Wind {
 pub fn Wind.new(forecast: Forecast, seed: Int) -> Wind {
   var rng = random.new(seed), eddies = List<Eddy>()
   for wavelength in wavelengths { eddies.push(random_eddy(wavelength, edit rng)) }
-  Wind { forecast, eddies, mean: forecast.mean_at(0.0) }
+  ordered = forecast.in_order()
+  Wind { forecast: ordered, eddies, mean: ordered.mean_at(0.0) }
 }
 
 pub fn Wind.advance_to(edit self, time: F64) {
