@@ -730,3 +730,48 @@ test "gusts in any order give the shot of the earliest first" with scenarios {
   gusts = each([2, 1, 0], [0, 2, 1]).map(at => three_gusts[at]).join(", ")
   expect_summary(source.replace("GUSTS", gusts), summary)
 }
+
+test "a cue that's halfway between two steps holds its peg until the later" with scenarios {
+  source = `
+    {
+      "seconds": 0.104, "frames_per_second": 600, "overload_steps": 61,
+      "sheets": [{"width_cm": 50, "height_cm": 60, "pegs": [{"cue": 0.1025}, 99]}]
+    }
+    `
+
+  summary = """
+    sheet 1 stayed on the line
+      peg 1: strength 0.427 N, peak load 0.524 N, let go at 0.103 s (frame 62), 0.000 s after its cue
+      peg 2: strength 99 N, peak load 0.428 N, held
+    """
+
+  expect_summary(source, summary)
+}
+
+test "a cue that's half a step after the shot's last is a bad scene" with scenarios {
+  source = `
+    {
+      "seconds": 0.502, "frames_per_second": 600,
+      "sheets": [{"width_cm": 50, "height_cm": 60, "pegs": [{"cue": 0.5025}, 99]}]
+    }
+    `
+
+  with_tool(() => {
+    write_file("bad.json", source)
+    expect run_command("bad.json") == CommandResult {
+      exit_code: 2,
+      stderr: "laundry: \"sheets[0].pegs[0].cue\": is after the shot's last step\n",
+    }
+  })
+}
+
+test "a running time that's halfway between two frames ends at the later" with scenarios {
+  summary = """
+    sheet 1 stayed on the line
+      peg 1: strength 30 N, peak load 0.346 N, held
+      peg 2: strength 30 N, peak load 0.283 N, held
+    loop: 30 frames, turning at frame 15
+    """
+
+  expect_summary(two_frames.replace("0.03", `0.58, "frames_per_second": 25`), summary, "--loop")
+}
