@@ -82,3 +82,43 @@ test "a cue is rounded to the nearest step, which may be the shot's last" {
   scene = parse(smallest.replace(": 2,", ": {seconds},").replace("6.5", "\{\"cue\": {cue}}"))
   expect scene.sheets[0].pegs[1] is :cued(peg) and peg.step() == step
 }
+
+// Ten decimal places are enough to write any halfway time that can be written at all.
+const parts_per_second = 10_000_000_000
+
+fn written(parts: Int) -> Text {
+  "{parts / parts_per_second}.{(parts % parts_per_second).zero_pad(10)}"
+}
+
+// A time under `seconds` that's halfway between two beats, and one a microsecond to each side.
+fn around_halfway(choice: u32, rate: FrameRate, seconds: Int) -> List<Int> {
+  spacing = parts_per_second / Int(rate).gcd(parts_per_second / 2)
+  halfway = spacing / 2 + spacing * (Int(choice) % (seconds * parts_per_second / spacing))
+  [halfway - 10_000, halfway, halfway + 10_000]
+}
+
+test "any running time goes to its nearest frame, and upward from halfway" (choice: u32) {
+  for rate in 1..=600 {
+    for parts in around_halfway(choice, rate, 86_400) {
+      scene = parse(smallest.replace(": 2,", ": {written(parts)}, \"frames_per_second\": {rate},"))
+      expect scene.last_frame() == parts.mul_div(rate, parts_per_second, :half_up)
+    }
+  }
+}
+
+test "any cue goes to its nearest step, and upward from halfway" (choice: u32) {
+  for parts in around_halfway(choice, 600, 86_400) {
+    source = smallest.replace(": 2,", ": 86400,").replace("6.5", "\{\"cue\": {written(parts)}}")
+    expect parse(source).sheets[0].pegs[1] is :cued(peg)
+      and peg.step() == parts.mul_div(600, parts_per_second, :half_up)
+  }
+}
+
+test "every lead-in that's halfway between two steps goes to the later" {
+  for choice in 0..12_000 {
+    for parts in around_halfway(u32(choice), 600, 60) {
+      scene = parse(smallest.replace(": 2,", ": 2, \"lead_in_seconds\": {written(parts)},"))
+      expect scene.lead_in_steps() == parts.mul_div(600, parts_per_second, :half_up)
+    }
+  }
+}
