@@ -59,8 +59,9 @@
 - A failed peg is drawn springing off the line, which has no effect on the cloth.
 - A peg that lets go at a frame's very step is drawn still in place in that frame. The timeline
   names that frame, and the peg is first seen off the line in the next.
-- A cue is rounded to the nearest step, and upward from halfway. One that's negative is refused even
-  if it would round to 0.
+- A time that's written exactly halfway rounds up: a cue or a lead-in to its step, and the running
+  time to its frame. Digits past the fifteenth may not count.
+- A cue that's negative is refused even if it would round to 0.
 - Each take's line is printed as soon as that take is done, and only cued pegs count in it.
 - A peg that lets go at the shot's very last step rules out a loop too. It's still drawn in place,
   but the timeline would list it, and the next frame would show it holding.

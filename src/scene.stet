@@ -64,8 +64,23 @@ pub fn parse(source: [u8]) -> Scene {
   scene
 }
 
-// This stays a float, since a cue that's far too late wouldn't fit in an Int.
-fn nearest_step(seconds: F64) -> F64 { (seconds * F64(steps_per_second)).round() }
+// Whether a time is written as exactly halfway between two steps or frames. That takes its digits,
+// since the float can be a little short. No such time has more than ten decimal places.
+fn is_halfway(seconds: F64, rate: FrameRate) -> Bool {
+  (digits, exponent) = seconds.decimal_digits() else panic("a time is finite")
+  if not -10 <= exponent < 0 { return false }
+  one = 10.pow(-exponent)
+  digits % one * rate % one == one / 2
+}
+
+// The nearest step or frame, and the later from halfway. This stays a float, since a cue that's far
+// too late wouldn't fit in an Int.
+fn nearest_count(seconds: F64, rate: FrameRate) -> F64 {
+  count = seconds * F64(rate)
+  if is_halfway(seconds, rate) { count.ceil() } else { count.round() }
+}
+
+fn nearest_step(seconds: F64) -> F64 { nearest_count(seconds, steps_per_second) }
 
 pub fn Cued.step(self) -> Size {
   nearest_step(@cue).to_int() else panic("a cue is in the shot")
@@ -80,7 +95,7 @@ pub fn Scene.lead_in_steps(self) -> Size {
 
 // Frame 0 shows the start, and this one the end.
 pub fn Scene.last_frame(self) -> Size {
-  (@seconds * F64(@frames_per_second)).round().to_int() else panic("the running time has a range")
+  nearest_count(@seconds, @frames_per_second).to_int() else panic("the running time has a range")
 }
 
 pub fn Scene.last_step(self) -> Int { step_of_frame(@last_frame(), @frames_per_second) }

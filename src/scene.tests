@@ -122,3 +122,14 @@ test "every lead-in that's halfway between two steps goes to the later" {
     }
   }
 }
+
+// This is how a script writes 1/48. Its digits are just short of halfway, but shots depend on it.
+test "half a frame that has no exact decimal still rounds up" {
+  expect Scene { ..parse(smallest), seconds: 0.020833333333333332 }.last_frame() == 1
+}
+
+test "a halfway time rounds up however it's spelled" {
+  lead_in = each("0.1025", "1.025e-1", "1025E-4", "0.10250000000000000000000")
+  scene = parse(smallest.replace(": 2,", ": 2, \"lead_in_seconds\": {lead_in},"))
+  expect scene.lead_in_steps() == 62
+}
