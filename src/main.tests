@@ -75,7 +75,11 @@ test "a run replaces a longer one's frames, and leaves other files alone" with s
 test "the output never replaces the scene" with scenarios {
   with_tool(() => {
     write_file("timeline.csv", sample)
-    expect run_command("timeline.csv --out .").exit_code == 1
+    expect run_command("timeline.csv --out {each(".", "./.")}") == CommandResult {
+      exit_code: 1,
+      stderr: "laundry: the output would replace the scene, timeline.csv\n",
+    }
+
     expect read_file("timeline.csv") == sample
   })
 }
@@ -774,4 +778,26 @@ test "a running time that's halfway between two frames ends at the later" with s
     """
 
   expect_summary(two_frames.replace("0.03", `0.58, "frames_per_second": 25`), summary, "--loop")
+}
+
+test "a folder that ends in /. is that folder, whether or not it exists yet" with scenarios {
+  summary = """
+    sheet 1 stayed on the line
+      peg 1: strength 30 N, peak load 0.346 N, held
+      peg 2: strength 30 N, peak load 0.252 N, held
+    """
+
+  (folder, ending) = (each("shot", "new/shot", "."), each("/.", "/./", "/./.", "//."))
+  with_tool(() => {
+    write_file("scene.json", two_frames.replace("0.03", "0.1"))
+    write_file("shot/notes.txt", "Keep me.\n")
+    expect run_command("scene.json --out plain").exit_code == 0
+    for _ in 0..2 {  // The second run replaces the first.
+      expect run_command("scene.json --out {folder}{ending}")
+        == CommandResult { stdout: "{summary}\n" }
+      expect saved_run(folder) == saved_run("plain") and saved_frames(folder).size == 3
+    }
+
+    expect read_file("shot/notes.txt") == "Keep me.\n"
+  })
 }
