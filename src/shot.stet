@@ -20,8 +20,7 @@ pub type Shot { folder: Path, lock: io.Lock }
 // Removes an earlier run, whose last frames would otherwise be taken for the end of this one. The
 // timeline is removed first and saved last, so a folder that has one holds a whole run.
 pub fn prepare(folder: Path, scene_file: Path) -> Shot {
-  io.make_folders(folder)
-  lock = io.lock("{folder}/")
+  lock = io.Folder.open_or_create(folder).lock()
   var names = io.list_names(folder).filter(name => is_frame_name(name))
   if io.exists("{folder}/{timeline_name}") { names.insert(0, timeline_name) }
   for name in names {
