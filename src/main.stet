@@ -74,6 +74,9 @@ fn film(plan: Scene, edit garden: Garden, output: Shot, is_loop: Bool) {
   claim if succeeds { garden.steps_taken == plan.last_step() }
   claim identical(garden, steps_later(old garden, garden.steps_taken))
 
+  // No file is reached by its path, which could be made to lead to another folder partway through.
+  claim never uses files except [io.Folder.save, io.Folder.copy_file]
+
   claim before Stage.new(staged, line) {
     identical(staged, plan) and identical(line, old garden.line)
   }

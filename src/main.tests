@@ -1,4 +1,7 @@
 // These tests run the real main on a simulated machine.
+import file_details
+import io
+import sim
 import tasks
 import server/scenarios { CommandResult, check_concurrent, read_file, run_command, write_file }
 
@@ -799,5 +802,90 @@ test "a folder that ends in /. is that folder, whether or not it exists yet" wit
     }
 
     expect read_file("shot/notes.txt") == "Keep me.\n"
+  })
+}
+
+// Does something to the machine's files, as the animator might.
+fn by_hand(change: fn() fails io.Error) {
+  scenarios.main_host().run_function(() => change() catch e { panic("{e}") })
+}
+
+// Makes the path `current` lead to the folder `other`, and leaves the one that it led to at
+// `first`.
+fn switch_folders(is_link: Bool) {
+  by_hand(() => {
+    if is_link {
+      io.remove("current")
+      file_details.make_symlink("other", "current")
+    } else {
+      io.rename("current", "first")
+      io.rename("other", "current")
+    }
+  })
+}
+
+fn contents(folder: Str) -> (List<Text?>, List<Text>) { (saved_run(folder), saved_frames(folder)) }
+
+test "whenever its path is switched, a run changes one folder, and leaves it whole" with scenarios {
+  set_time_limit(120s)
+  (is_link, operation) = (each(true, false), each(1..=90))
+  with_tool(() => {
+    write_file("blue.json", pegged(1, "blue"))
+    write_file("green.json", pegged(3, "green"))
+    write_file("red.json", pegged(2, "red"))
+    for run in ["blue.json -o first", "green.json -o other", "red.json --loop -o whole"] {
+      expect run_command(run).exit_code == 0
+    }
+
+    (earlier, kept, whole) = (contents("first"), contents("other"), contents("whole"))
+    by_hand(() => {
+      if is_link {
+        file_details.make_symlink("first", "current")
+      } else {
+        io.rename("first", "current")
+      }
+    })
+
+    (outcome, at_switch) = sim.pause_at_file_operation(
+      operation,
+      1m,
+      () => run_command("red.json --loop --out current"),
+      _ => {
+        switch_folders(is_link)
+        contents("first")
+      },
+    )
+
+    if operation == 90 { expect at_switch is none }  // So no operation was left out.
+    has_begun = (at_switch else return) != earlier
+    found = (contents("first"), contents(if is_link { "other" } else { "current" }))
+    if has_begun {
+      expect outcome.exit_code == 0 and found == (whole, kept)
+    } else if outcome.exit_code == 0 {
+      expect found == (whole, kept) or found == (earlier, whole)
+    } else {
+      expect outcome.exit_code == 1 and outcome.stderr.contains("current")
+      expect found == (earlier, kept)
+    }
+  })
+}
+
+test "a run whose folder is switched while it waits its turn changes neither" with scenarios {
+  with_tool(() => {
+    write_file("blue.json", pegged(1, "blue"))
+    write_file("green.json", pegged(3, "green"))
+    expect run_command("blue.json --out current").exit_code == 0
+    expect run_command("green.json --out other").exit_code == 0
+    before = (contents("current"), contents("other"))
+    var waiting = List<scenarios.HostProcess>()
+    by_hand(() => {
+      _lock = io.lock("current/")
+      waiting.push(scenarios.start_command("blue.json --seed 9 --out current"))
+      scenarios.wait(1s)
+      switch_folders(is_link: false)
+    })
+
+    expect waiting[0].wait_for_exit(1m) == 1 and waiting[0].stderr().contains("current")
+    expect (contents("first"), contents("current")) == before
   })
 }
