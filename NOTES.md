@@ -31,6 +31,8 @@
     frame, byte for byte. The way back adds nothing to any load.
 16. A shot that can't be looped leaves the folder as it was.
 17. The order in which gusts are listed changes nothing that's printed or saved.
+18. A folder with a timeline holds one whole run. A run saves only in the folder where it began,
+    even if that's renamed, or `--out`'s path is made to lead to another.
 
 ## Other rules that a user would notice
 - Fabric doesn't rip. A sheet tears free of its pegs, and stays in one piece.
@@ -73,5 +75,6 @@
   those for which the mesh is tested.
 - A run removes `timeline.csv` and files named like `frame-0123.svg` from its folder, and no others.
   It refuses if the scene is one of them. The timeline is saved last, so an unfinished run has none.
-- Runs that save to the same folder take turns: one waits for the other, and then replaces it.
+- Runs that save to the same folder take turns: one waits for the other, and then replaces it. If
+  its path has come to lead elsewhere by then, it exits with 1, and changes neither folder.
 - A peak load has two decimal places, and under 1 N, three significant digits.

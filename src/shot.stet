@@ -14,34 +14,42 @@ fn is_frame_name(name: Str) -> Bool {
   number.size >= 4 and number.bytes.all(byte => byte.is_digit())
 }
 
-// A folder that's ready for a run. Any other run waits until this is dropped.
-pub type Shot { folder: Path, lock: io.Lock }
+fn leads_to(path: Path, folder: io.Folder) -> Bool {
+  io.stat(path) is some(named) and folder.stat() is some(held) and named.is_same_file(held)
+}
+
+// A folder that's ready for a run. It's held open, so the run stays in it wherever its path comes
+// to lead. Any other run waits until this is dropped.
+pub type Shot { folder: io.Folder, lock: io.Lock }
 
 // Removes an earlier run, whose last frames would otherwise be taken for the end of this one. The
 // timeline is removed first and saved last, so a folder that has one holds a whole run.
-pub fn prepare(folder: Path, scene_file: Path) -> Shot {
-  lock = io.Folder.open_or_create(folder).lock()
-  var names = io.list_names(folder).filter(name => is_frame_name(name))
-  if io.exists("{folder}/{timeline_name}") { names.insert(0, timeline_name) }
+pub fn prepare(path: Path, scene_file: Path) -> Shot {
+  folder = io.Folder.open_or_create(path)
+  lock = folder.lock()
+  var names = folder.list_names().filter(name => is_frame_name(name))
+  if folder.exists(timeline_name) { names.insert(0, timeline_name) }
   for name in names {
-    if io.is_same_file("{folder}/{name}", scene_file) {
+    if io.is_same_file("{path}/{name}", scene_file) {
       fail error.other("the output would replace the scene, {name}")
     }
   }
 
-  for name in names { io.remove("{folder}/{name}") }
+  // A shot that was moved aside while this run waited its turn isn't this run's to replace.
+  if not leads_to(path, folder) { fail error.other("{path} was moved or replaced") }
+  for name in names { folder.remove(name) }
   Shot { folder, lock }
 }
 
 pub fn Shot.save_frame(self, frame: Int, last_frame: Int, svg: Str) {
-  io.save("{@folder}/{frame_name(frame, last_frame)}", svg)
+  @folder.save(frame_name(frame, last_frame), svg)
 }
 
 pub fn Shot.copy_frame(self, from: Int, to: Int, last_frame: Int) {
-  io.copy_file("{@folder}/{frame_name(from, last_frame)}", "{@folder}/{frame_name(to, last_frame)}")
+  @folder.copy_file(frame_name(from, last_frame), frame_name(to, last_frame))
 }
 
-pub fn Shot.save_timeline(self, csv: Str) { io.save("{@folder}/{timeline_name}", csv) }
+pub fn Shot.save_timeline(self, csv: Str) { @folder.save(timeline_name, csv) }
 
 expect frame_name(7, 9999) == "frame-0007.svg" and frame_name(7, 10_000) == "frame-00007.svg"
 
