@@ -1,10 +1,5 @@
 # Notes
 
-## Open questions about the spec
-- Should a shot in which a peg lets go be looped in some other way, such as by turning before it
-  does? Played backward, the peg would take hold again, which SPEC.md rules out (rule 2). So for now
-  `--loop` refuses such a shot.
-
 ## Rules that must always hold
 1. A peg lets go only after its load has exceeded its strength for the set number of steps in a
    row. One step at or under its strength starts the count again.
