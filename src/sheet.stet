@@ -34,8 +34,11 @@ pub data Fastening { peg: Peg, node: Size, x: F64, load: F64 = 0.0 }
 // In a gale the links alone give too much, so each node is also tethered to its nearest peg. A
 // tether is as long as the peg's reach, unless it has been paid out further.
 type Tethers {
-  pegs: List<Int?>,     // for each column
-  paid_out: List<F64>,  // for each node, in meters
+  // For each column.
+  pegs: List<Int?>,
+  // In meters. They're all taken in together, so a node's is paid out to its mark less `taken_in`.
+  marks: List<F64>,
+  taken_in: F64 = 0.0,
 }
 
 pub type Sheet {
@@ -126,11 +129,11 @@ fn nearest_pegs(cut: Cut, fastenings: [Fastening]) -> List<Int?> {
 }
 
 fn Tethers.new(cut: Cut, fastenings: [Fastening]) -> Tethers {
-  Tethers { pegs: nearest_pegs(cut, fastenings), paid_out: List.filled(cut.node_count(), 0.0) }
+  Tethers { pegs: nearest_pegs(cut, fastenings), marks: List.filled(cut.node_count(), 0.0) }
 }
 
-inline fn reach_squared(cut: Cut, fastening: Fastening, column: Int, row: Int) -> F64 {
-  across = F64(column - fastening.node) * cut.width / F64(cut.columns)
+inline fn reach_squared(cut: Cut, columns_away: Int, row: Int) -> F64 {
+  across = F64(columns_away) * cut.width / F64(cut.columns)
   down = F64(row) * cut.height / F64(cut.rows)
   greatest_stretch * greatest_stretch * (across * across + down * down)
 }
@@ -143,14 +146,12 @@ fn Tethers.hand_over(edit self, cloth: Cloth, fastenings: [Fastening], line: Lin
     if peg_at == @pegs[column] { continue }
     @pegs[column] = peg_at
     at = peg_at else continue
+    columns_away = column - fastenings[at].node
     for row in 0..=cloth.cut.rows {
       span = cloth.position(column, row) - line.point_at(fastenings[at].x)
-      is_too_far = span.length_squared() > reach_squared(cloth.cut, fastenings[at], column, row)
-      @paid_out[cloth.cut.index(column, row)] = if is_too_far {
-        greatest_stretch * span.length()
-      } else {
-        0.0
-      }
+      is_too_far = span.length_squared() > reach_squared(cloth.cut, columns_away, row)
+      paid_out = if is_too_far { greatest_stretch * span.length() } else { 0.0 }
+      @marks[cloth.cut.index(column, row)] = @taken_in + paid_out
     }
   }
 }
@@ -170,22 +171,22 @@ fn Tethers.pull(
   for column, peg_at in @pegs {
     at = peg_at else continue
     anchor = line.point_at(fastenings[at].x)
+    columns_away = column - fastenings[at].node
     for row in 0..=cut.rows {
-      var length_squared = reach_squared(cut, fastenings[at], column, row)
-      edit paid_out = @paid_out[cut.index(column, row)]
-      if paid_out > 0.0 {
-        length_squared = max(length_squared, paid_out * paid_out)
-        paid_out -= take_in_speed / F64(ticks_per_second)
-      }
-
       edit node = cloth.nodes[cut.index(column, row)]
       span = node.position - anchor
+      var length_squared = reach_squared(cut, columns_away, row)
+      if not span.length_squared() > length_squared { continue }
+      paid_out = @marks[cut.index(column, row)] - @taken_in
+      if paid_out > 0.0 { length_squared = max(length_squared, paid_out * paid_out) }
       if not span.length_squared() > length_squared { continue }
       excess = span.scale(1.0 - (length_squared / span.length_squared()).sqrt())
       node.position -= excess
       strayed[at] += excess
     }
   }
+
+  @taken_in += take_in_speed / F64(ticks_per_second)
 }
 
 // Moves the cloth on, and returns how far in all each peg had to pull the cloth back.
