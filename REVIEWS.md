@@ -1,5 +1,7 @@
 # Reviews
 
+The five bugs below have been fixed. The points for the owner stay as they are.
+
 ## 2027-01-08, at acac0d9
 
 Two bugs, each against a line of NOTES.md. No panic, lost data or broken rule of SPEC.md was seen.

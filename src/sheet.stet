@@ -34,9 +34,9 @@ pub data Fastening { peg: Peg, node: Size, x: F64, load: F64 = 0.0 }
 // In a gale the links alone give too much, so each node is also tethered to its nearest peg. A
 // tether is as long as the peg's reach, unless it has been paid out further.
 type Tethers {
-  // For each column.
+  // The peg that each column is tethered to.
   pegs: List<Int?>,
-  // In meters. They're all taken in together, so a node's is paid out to its mark less `taken_in`.
+  // Tethers are all taken in together, so a node's is paid out to its mark less `taken_in` meters.
   marks: List<F64>,
   taken_in: F64 = 0.0,
 }
