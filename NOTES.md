@@ -2,32 +2,28 @@
 
 ## Rules that must always hold
 1. A peg lets go only after its load has exceeded its strength for the set number of steps in a
-   row. One step at or under its strength starts the count again.
-2. A peg that has let go never takes hold again, even on a loop's way back.
-3. While a peg holds, its bit of the sheet stays on the line, in the lead-in too.
-4. When a peg lets go, the cloth doesn't jump, and the pegs that are left take its load, with no
-   false spike.
-5. The stripes stay where they were woven, however the cloth moves.
-6. No cloth sinks below the ground, even in the lead-in.
-7. The same scene and seed give the same frames, and a timeline that agrees with them.
-8. The way that a sheet is hung doesn't load its pegs: the cloth between two of them is slack, and
-   has room to fold.
-9. Nothing that happens before frame 0 opens a peg, or is counted as its load.
-10. With a lead-in of 0 or a breeze of 0, the shot opens on the sheets just as they settled.
-11. From frame 0 on, the wind is the same whatever the lead-in, which runs into it with no jump in
-    the wind or the cloth.
-12. A cued peg never lets go before its cue's step. A thousandth of a newton weaker it would have,
-    unless it's 0.001 N already.
-13. A cued peg is an ordinary peg of its chosen strength for the whole shot. Writing the printed
-    strengths and seed into the scene gives the same frames and timeline, byte for byte.
-14. No take that was tried is better than the one that's saved. The folder's earlier run is left
-    alone until the best is known.
-15. Played round and round, a loop never jumps or pauses: each picture is the shot's next or previous
-    frame, byte for byte. The way back adds nothing to any load.
-16. A shot that can't be looped leaves the folder as it was.
-17. The order in which gusts are listed changes nothing that's printed or saved.
-18. A folder with a timeline holds one whole run. A run saves only in the folder where it began,
-    even if that's renamed, or `--out`'s path is made to lead to another.
+   row. One step at or under its strength starts the count again. It never takes hold again, even
+   on a loop's way back.
+2. While a peg holds, its bit of the sheet stays on the line, and no cloth ever sinks below the
+   ground. Both are true in the lead-in too.
+3. The stripes stay where they were woven, however the cloth moves.
+4. No load is false. The way that a sheet is hung doesn't load its pegs, since the cloth between two
+   of them is slack and has room to fold. When a peg lets go, the pegs that are left take its load
+   with no spike, and the cloth doesn't jump.
+5. The same scene and seed give the same frames and summary, in whatever order the gusts are listed,
+   and a timeline that agrees with them.
+6. The lead-in only moves the cloth. It opens no peg, counts as no load, and runs with no jump into
+   a shot whose wind is the same whatever the lead-in. If it or the breeze is 0, the shot opens on
+   the sheets just as they settled.
+7. A cued peg is an ordinary peg for the whole shot, of the least strength in thousandths of a newton
+   with which it doesn't let go before its cue's step. So writing the printed strengths and seed
+   into the scene gives the same frames and timeline, byte for byte.
+8. No take that was tried is better than the one that's saved.
+9. Played round and round, a loop never jumps or pauses: each picture is the shot's next or previous
+   frame, byte for byte. The way back adds nothing to any load.
+10. A folder with a timeline holds one whole run. A run doesn't touch the folder until its best take
+    is known and its loop is accepted. It then saves only in the folder where it began, even if
+    that's renamed, or `--out`'s path is made to lead to another.
 
 ## Other rules that a user would notice
 - Fabric doesn't rip. A sheet tears free of its pegs, and stays in one piece.
@@ -62,8 +58,8 @@
 - Each take's line is printed as soon as that take is done, and only cued pegs count in it.
 - A peg that lets go at the shot's very last step rules out a loop too. It's still drawn in place,
   but the timeline would list it, and the next frame would show it holding.
-- `--loop` doesn't change which take is best. If a peg lets go in that take, the loop is refused
-  after the takes' lines are printed. A shot that has only frame 0 is refused before any take.
+- If a peg lets go in the best take, `--loop` is refused after the takes' lines are printed, even if
+  another take could be looped. A shot that has only frame 0 is refused before any take.
 - Frames' numbers have four digits, or as many as the folder's last frame needs, so a loop's names
   can be longer than its shot's.
 - A field that the scene doesn't have is an error. The ranges of sizes, weights and speeds are
