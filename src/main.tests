@@ -4,29 +4,9 @@ import io
 import sim
 import tasks
 import server/scenarios { CommandResult, check_concurrent, read_file, run_command, write_file }
+import ./end_to_end/scenes { brief_shot, handkerchiefs, rising_gust, tea_towel, three_cues }
 
-// Two handkerchiefs, of which the second has pegs that can't bear its weight.
-const sample = """
-  \{
-    "seed": 3, "seconds": 0.25, "frames_per_second": 12, "overload_steps": 60,
-    "wind": \{"breeze": 1, "gusts": [\{"start": 0, "seconds": 1, "speed": 4, "rise": 10}]},
-    "sheets": [
-      \{"width_cm": 12, "height_cm": 12, "pegs": [50, 50]},
-      \{
-        "width_cm": 12, "height_cm": 12, "weight_gsm": 200, "pegs": [1e-6, 1e-6],
-        "weave": "check", "stripes": [\{"color": "red", "width_cm": 3}, \{"color": "#fff", "width_cm": 5}]
-      }
-    ]
-  }
-  """
-
-fn with_lead_in(source: Str, seconds: F64) -> Text {
-  source.replace(`"sheets"`, "\"lead_in_seconds\": {seconds}, \"sheets\"")
-}
-
-fn with_tool(scene: fn()) {
-  scenarios.run(main, autostart: false, files: [("scene.json", sample)], scene)
-}
+fn with_tool(commands: fn()) { scenarios.run(main, autostart: false, commands) }
 
 test "it prints what became of each peg, and saves the timeline" with scenarios {
   with_tool(() => {
@@ -45,7 +25,7 @@ test "it prints what became of each peg, and saves the timeline" with scenarios 
       0.100,60,2,2,2,0.000001,0.0210,0
       """
 
-    write_file("scene.json", with_lead_in(sample, 0.0))
+    write_file("scene.json", handkerchiefs(lead_in_seconds: 0.0))
     expect run_command("scene.json --out shot") == CommandResult { stdout: "{summary}\n" }
     expect read_file("shot/timeline.csv") == "{rows}\n"
   })
@@ -53,6 +33,7 @@ test "it prints what became of each peg, and saves the timeline" with scenarios 
 
 test "it saves a frame for the start, the end and each moment between" with scenarios {
   with_tool(() => {
+    write_file("scene.json", handkerchiefs())
     _ = run_command("scene.json --out shot")
     for frame in 0..=3 {
       svg = read_file("shot/frame-000{frame}.svg") else ""
@@ -65,9 +46,10 @@ test "it saves a frame for the start, the end and each moment between" with scen
 
 test "a run replaces a longer one's frames, and leaves other files alone" with scenarios {
   with_tool(() => {
+    write_file("scene.json", handkerchiefs())
     _ = run_command("scene.json --out shot")
     write_file("shot/frame-best.svg", "mine")
-    write_file("still.json", sample.replace("0.25", "0"))
+    write_file("still.json", handkerchiefs(seconds: 0.0))
     expect run_command("still.json --out shot").exit_code == 0
     expect read_file("shot/frame-0000.svg") is not none and read_file("shot/frame-0001.svg") is none
     expect read_file("shot/timeline.csv")?.count("\n") == 1
@@ -77,20 +59,21 @@ test "a run replaces a longer one's frames, and leaves other files alone" with s
 
 test "the output never replaces the scene" with scenarios {
   with_tool(() => {
-    write_file("timeline.csv", sample)
+    write_file("timeline.csv", handkerchiefs())
     expect run_command("timeline.csv --out {each(".", "./.")}") == CommandResult {
       exit_code: 1,
       stderr: "laundry: the output would replace the scene, timeline.csv\n",
     }
 
-    expect read_file("timeline.csv") == sample
+    expect read_file("timeline.csv") == handkerchiefs()
   })
 }
 
 test "the frame rate doesn't change the motion" with scenarios {
   with_tool(() => {
-    write_file("smooth.json", sample.replace("second\": 12", "second\": 24"))
-    _ = run_command("scene.json --out rough")
+    write_file("rough.json", handkerchiefs(frames_per_second: 12))
+    write_file("smooth.json", handkerchiefs(frames_per_second: 24))
+    _ = run_command("rough.json --out rough")
     _ = run_command("smooth.json --out smooth")
     expect read_file("rough/frame-0003.svg") is some(svg)
       and read_file("smooth/frame-0006.svg") == svg
@@ -99,6 +82,7 @@ test "the frame rate doesn't change the motion" with scenarios {
 
 test "a seed repeats its run, and --seed replaces the scene's" with scenarios {
   with_tool(() => {
+    write_file("scene.json", handkerchiefs())
     first = run_command("scene.json")
     expect run_command("scene.json --seed 3") == first
     expect run_command("scene.json --seed 4").stdout != first.stdout
@@ -109,7 +93,7 @@ test "a scene that can't be used exits with 2, and saves nothing" with scenarios
   with_tool(() => {
     expect run_command("x")
       == CommandResult { exit_code: 2, stderr: "laundry: \"x\": no such file or folder\n" }
-    write_file("bad.json", sample.replace("50, 50", "50, -1"))
+    write_file("bad.json", tea_towel(seconds: 0.25, pegs: "50, -1"))
     expect run_command("bad.json --out shot") == CommandResult {
       exit_code: 2,
       stderr: "laundry: \"sheets[0].pegs[1]\": must be more than 0\n",
@@ -121,6 +105,7 @@ test "a scene that can't be used exits with 2, and saves nothing" with scenarios
 
 test "output that can't be saved exits with 1" with scenarios {
   with_tool(() => {
+    write_file("scene.json", handkerchiefs())
     write_file("taken", "")
     result = run_command("scene.json --out taken")
     expect result.exit_code == 1 and result.stderr.contains("taken")
@@ -135,8 +120,8 @@ fn saved_run(folder: Str) -> List<Text?> {
 
 test "whatever fails, a folder that has a timeline holds one whole run" with scenarios {
   with_tool(() => {
-    write_file("old.json", brief(2, "blue"))
-    write_file("new.json", brief(1, "red"))
+    write_file("old.json", brief_shot(last_frame: 2, color: "blue", pegs_hold: false))
+    write_file("new.json", brief_shot(last_frame: 1, color: "red", pegs_hold: false))
     expect run_command("old.json --out shot").exit_code == 0
     expect run_command("new.json --out whole").exit_code == 0
     (earlier, whole) = (saved_run("shot"), saved_run("whole"))
@@ -149,21 +134,15 @@ test "whatever fails, a folder that has a timeline holds one whole run" with sce
 
 test "saving frames doesn't change what's printed" with scenarios {
   with_tool(() => {
-    write_file("late.json", sample.replace(": 60", ": {each(150, 151)}"))  // The last step is 150.
+    write_file("late.json", handkerchiefs(overload_steps: each(150, 151)))  // It ends at step 150.
     expect run_command("late.json") == run_command("late.json --out shot")
   })
 }
 
-// A scene of only a few frames, in which both of the weak pegs fail by the third.
-fn brief(last_frame: Int, color: Str) -> Text {
-  quick = sample.replace("second\": 12", "second\": 100").replace(": 60", ": 8")
-  with_lead_in(quick.replace("0.25", "0.0{last_frame}").replace("red", color), 0.02)
-}
-
 test "two runs that are started together don't mix their frames" with scenarios {
   with_tool(() => {
-    write_file("long.json", brief(2, "blue"))
-    write_file("short.json", brief(1, "red"))
+    write_file("long.json", brief_shot(last_frame: 2, color: "blue", pegs_hold: false))
+    write_file("short.json", brief_shot(last_frame: 1, color: "red", pegs_hold: false))
     names = ["long", "short"]
     for name in names {
       expect run_command("{name}.json --out {name}").exit_code == 0
@@ -178,8 +157,8 @@ test "wherever one run has got to, another acts as if it came before or after" w
   set_time_limit(120s)
   with_tool(() => {
     (first, second) = each((2, 0), (0, 2), (1, 1))
-    write_file("first.json", brief(first, "blue"))
-    write_file("second.json", brief(second, "red"))
+    write_file("first.json", brief_shot(last_frame: first, color: "blue", pegs_hold: false))
+    write_file("second.json", brief_shot(last_frame: second, color: "red", pegs_hold: false))
     check_concurrent("first.json --out shot", "second.json --out shot")
   })
 }
@@ -287,7 +266,7 @@ test "no load counts in the longest lead-in" with scenarios {
 
 test "a lead-in that isn't 0 to 60 is a bad scene" with scenarios {
   with_tool(() => {
-    write_file("bad.json", with_lead_in(sample, each(-0.5, -0.0001, 60.0001, 60.5)))
+    write_file("bad.json", handkerchiefs(lead_in_seconds: each(-0.5, -0.0001, 60.0001, 60.5)))
     expect run_command("bad.json")
       == CommandResult { exit_code: 2, stderr: "laundry: \"lead_in_seconds\": must be 0 to 60\n" }
   })
@@ -379,30 +358,15 @@ test "a cue after the last frame is a bad scene, even within the running time" w
   })
 }
 
-// Three frames of a rising gust, in which the pegs have these strengths or cues.
-fn gusty(pegs: Str) -> Text {
-  source = `
-    {
-      "seconds": 0.2, "frames_per_second": 10, "lead_in_seconds": 0.1, "overload_steps": 5,
-      "wind": {"gusts": [{"start": 0, "seconds": 1, "speed": 12, "rise": 25}]},
-      "sheets": [{"width_cm": 20, "height_cm": 20, "pegs": [PEGS]}]
-    }
-    `
-
-  source.replace("PEGS", pegs)
-}
-
-const three_cues = `{"cue": 0.06}, {"cue": 0.09}, {"cue": 0.12}`
-
 fn printed_strengths(stdout: Str) -> Text {
   stdout.lines().filter_map(row => row.cut_text("strength ").1?.cut(' ').0).join(", ")
 }
 
 test "writing the printed strengths into the scene gives the same files" with scenarios {
   with_tool(() => {
-    write_file("cued.json", gusty(three_cues))
+    write_file("cued.json", rising_gust(three_cues))
     cued = run_command("cued.json --out cued")
-    write_file("plain.json", gusty(printed_strengths(cued.stdout)))
+    write_file("plain.json", rising_gust(printed_strengths(cued.stdout)))
     expect run_command("plain.json --out plain").exit_code == 0
     expect saved_run("cued") == saved_run("plain")
     expect read_file("cued/timeline.csv")?.count("\n") == 4
@@ -461,7 +425,6 @@ test "takes count up from the scene's seed, and a tie goes to the lowest" with s
 }
 
 test "takes that can't be tried are a bad option, and nothing is printed or saved" with scenarios {
-  source = `{"seconds": 1, "sheets": [{"width_cm": 50, "height_cm": 60, "pegs": [PEG, PEG]}]}`
   (peg, options) = each(
     ("5", "--takes 3"),
     (`{"cue": 0.5}`, "--takes 101"),
@@ -472,7 +435,7 @@ test "takes that can't be tried are a bad option, and nothing is printed or save
   )
 
   with_tool(() => {
-    write_file("scene.json", source.replace("PEG", peg))
+    write_file("scene.json", tea_towel(seconds: 1.0, pegs: "{peg}, {peg}"))
     result = run_command("scene.json {options} --out shot")
     expect result.exit_code == 2 and result.stdout == "" and result.stderr.contains("takes")
     expect read_file("shot/frame-0000.svg") is none
@@ -482,7 +445,7 @@ test "takes that can't be tried are a bad option, and nothing is printed or save
 test "takes may start at the least seed, and end at the largest" with scenarios {
   (first, count) = each((Int.min_value(), 1), (Int.max_value(), 1), (Int.max_value() - 1, 2))
   with_tool(() => {
-    write_file("scene.json", gusty(three_cues))
+    write_file("scene.json", rising_gust(three_cues))
     result = run_command("scene.json --seed {first} --takes {count}")
     rows = result.stdout.lines()
     expect result.exit_code == 0 and rows[count - 1].starts_with("seed {first + (count - 1)}: ")
@@ -492,10 +455,10 @@ test "takes may start at the least seed, and end at the largest" with scenarios 
 
 test "only the best take is saved, and its strengths and seed give the same files" with scenarios {
   with_tool(() => {
-    write_file("cued.json", gusty(three_cues))
+    write_file("cued.json", rising_gust(three_cues))
     picked = run_command("cued.json --takes 6 --out picked")
     expect picked.stdout.lines()[6] == "best take: seed 3"
-    write_file("plain.json", gusty(printed_strengths(picked.stdout)))
+    write_file("plain.json", rising_gust(printed_strengths(picked.stdout)))
     expect run_command("plain.json --seed 3 --out plain").exit_code == 0
     expect saved_run("picked") == saved_run("plain")
   })
@@ -580,9 +543,6 @@ test "a loop turns at the running time's nearest frame" with scenarios {
   expect_loop(source, summary, "loop: 26 frames, turning at frame 13")
 }
 
-const two_frames =
-  `{"seconds": 0.03, "sheets": [{"width_cm": 40, "height_cm": 50, "pegs": [30, 30]}]}`
-
 test "the shortest loop has no way back" with scenarios {
   summary = """
     sheet 1 stayed on the line
@@ -590,7 +550,7 @@ test "the shortest loop has no way back" with scenarios {
       peg 2: strength 30 N, peak load 0.240 N, held
     """
 
-  expect_loop(two_frames, summary, "loop: 2 frames, turning at frame 1")
+  expect_loop(tea_towel(seconds: 0.03), summary, "loop: 2 frames, turning at frame 1")
 }
 
 test "the best take is looped, if its pegs miss their cues" with scenarios {
@@ -618,7 +578,7 @@ test "the best take is looped, if its pegs miss their cues" with scenarios {
 // Tries to loop a scene with no folder, a new one and one that holds an earlier run.
 fn expect_no_loop(source: Str, message: Str, options: Str = "", stdout: Str = "") {
   with_tool(() => {
-    write_file("earlier.json", brief(2, "blue"))
+    write_file("earlier.json", brief_shot(last_frame: 2, color: "blue", pegs_hold: false))
     expect run_command("earlier.json --out shot").exit_code == 0
     earlier = saved_run("shot")
     write_file("scene.json", source)
@@ -632,36 +592,32 @@ fn expect_no_loop(source: Str, message: Str, options: Str = "", stdout: Str = ""
 }
 
 test "a shot that has only frame 0 can't be looped, and no take of it is tried" with scenarios {
-  (source, message) =
-    (two_frames.replace("0.03", "0.02"), "--loop needs a shot of at least two frames")
-  expect_no_loop(source, message)
-  expect_no_loop(source.replace("30]", `{"cue": 0}]`), message, "--takes 2")
+  message = "--loop needs a shot of at least two frames"
+  expect_no_loop(tea_towel(seconds: 0.02), message)
+  expect_no_loop(tea_towel(seconds: 0.02, pegs: `30, {"cue": 0}`), message, "--takes 2")
 }
 
 test "a shot can't be looped if a peg lets go, even at its last step" with scenarios {
   (step, frame) = each((60, 2), (150, 3))
   expect_no_loop(
-    with_lead_in(sample.replace(": 60", ": {step}"), 0.0),
+    handkerchiefs(overload_steps: step, lead_in_seconds: 0.0),
     "--loop needs every peg to hold, but peg 1 of sheet 2 lets go by frame {frame}",
   )
 }
 
 test "the best take can't be looped if a peg keeps its cue" with scenarios {
   expect_no_loop(
-    gusty(`50, {"cue": 0}`),
+    rising_gust(`50, {"cue": 0}`),
     "--loop needs every peg to hold, but peg 2 of sheet 1 lets go by frame 1",
     "--takes 1",
     stdout: "seed 1: 0 missed, worst delay 0.008 s\nbest take: seed 1\n",
   )
 }
 
-// A short scene whose pegs all hold.
-fn pegged(last_frame: Int, color: Str) -> Text { brief(last_frame, color).replace("1e-6", "50") }
-
 test "a loop replaces a longer run, and is replaced by a shorter one" with scenarios {
   with_tool(() => {
-    write_file("long.json", pegged(6, "blue"))
-    write_file("short.json", pegged(2, "red"))
+    write_file("long.json", brief_shot(last_frame: 6, color: "blue", pegs_hold: true))
+    write_file("short.json", brief_shot(last_frame: 2, color: "red", pegs_hold: true))
     expect run_command("short.json --out alone").exit_code == 0
     expect run_command("long.json --out shot").exit_code == 0
     expect run_command("short.json --loop --out shot").exit_code == 0
@@ -673,7 +629,7 @@ test "a loop replaces a longer run, and is replaced by a shorter one" with scena
 
 test "whatever fails, a loop that has a timeline has its whole way back" with scenarios {
   with_tool(() => {
-    write_file("scene.json", pegged(2, "red"))
+    write_file("scene.json", brief_shot(last_frame: 2, color: "red", pegs_hold: true))
     expect run_command("scene.json --out plain").exit_code == 0
     outcome = simulate(() => run_command("scene.json --loop --out shot"))
     if outcome.exit_code == 0 or read_file("shot/timeline.csv") is not none {
@@ -686,8 +642,8 @@ test "whatever fails, a loop that has a timeline has its whole way back" with sc
 test "a loop's way back is never copied from another run's frames" with scenarios {
   set_time_limit(120s)
   with_tool(() => {
-    write_file("first.json", pegged(2, "blue"))
-    write_file("second.json", pegged(1, "red"))
+    write_file("first.json", brief_shot(last_frame: 2, color: "blue", pegs_hold: true))
+    write_file("second.json", brief_shot(last_frame: 1, color: "red", pegs_hold: true))
     check_concurrent("first.json --loop --out shot", "second.json --out shot")
   })
 }
@@ -720,12 +676,13 @@ const three_gusts: List<Text> = [
 
 test "gusts in any order give the shot of the earliest first" with scenarios {
   set_time_limit(120s)
-  source = `
-    {
-      "seconds": 8, "wind": {"gusts": [GUSTS]},
-      "sheets": [{"width_cm": 150, "height_cm": 120, "pegs": [99, 99, 99]}]
+  gusts = each([2, 1, 0], [0, 2, 1]).map(at => three_gusts[at]).join(", ")
+  source = """
+    \{
+      "seconds": 8, "wind": \{"gusts": [{gusts}]},
+      "sheets": [\{"width_cm": 150, "height_cm": 120, "pegs": [99, 99, 99]}]
     }
-    `
+    """
 
   summary = """
     sheet 1 stayed on the line
@@ -734,8 +691,7 @@ test "gusts in any order give the shot of the earliest first" with scenarios {
       peg 3: strength 99 N, peak load 6.30 N, held
     """
 
-  gusts = each([2, 1, 0], [0, 2, 1]).map(at => three_gusts[at]).join(", ")
-  expect_summary(source.replace("GUSTS", gusts), summary)
+  expect_summary(source, summary)
 }
 
 test "a cue that's halfway between two steps holds its peg until the later" with scenarios {
@@ -780,7 +736,7 @@ test "a running time that's halfway between two frames ends at the later" with s
     loop: 30 frames, turning at frame 15
     """
 
-  expect_summary(two_frames.replace("0.03", `0.58, "frames_per_second": 25`), summary, "--loop")
+  expect_summary(tea_towel(seconds: 0.58, frames_per_second: 25), summary, "--loop")
 }
 
 test "a folder that ends in /. is that folder, whether or not it exists yet" with scenarios {
@@ -792,7 +748,7 @@ test "a folder that ends in /. is that folder, whether or not it exists yet" wit
 
   (folder, ending) = (each("shot", "new/shot", "."), each("/.", "/./", "/./.", "//."))
   with_tool(() => {
-    write_file("scene.json", two_frames.replace("0.03", "0.1"))
+    write_file("scene.json", tea_towel(seconds: 0.1))
     write_file("shot/notes.txt", "Keep me.\n")
     expect run_command("scene.json --out plain").exit_code == 0
     for _ in 0..2 {  // The second run replaces the first.
@@ -830,9 +786,9 @@ test "whenever its path is switched, a run changes one folder, and leaves it who
   set_time_limit(120s)
   (is_link, operation) = (each(true, false), each(1..=90))
   with_tool(() => {
-    write_file("blue.json", pegged(1, "blue"))
-    write_file("green.json", pegged(3, "green"))
-    write_file("red.json", pegged(2, "red"))
+    write_file("blue.json", brief_shot(last_frame: 1, color: "blue", pegs_hold: true))
+    write_file("green.json", brief_shot(last_frame: 3, color: "green", pegs_hold: true))
+    write_file("red.json", brief_shot(last_frame: 2, color: "red", pegs_hold: true))
     for run in ["blue.json -o first", "green.json -o other", "red.json --loop -o whole"] {
       expect run_command(run).exit_code == 0
     }
@@ -872,8 +828,8 @@ test "whenever its path is switched, a run changes one folder, and leaves it who
 
 test "a run whose folder is switched while it waits its turn changes neither" with scenarios {
   with_tool(() => {
-    write_file("blue.json", pegged(1, "blue"))
-    write_file("green.json", pegged(3, "green"))
+    write_file("blue.json", brief_shot(last_frame: 1, color: "blue", pegs_hold: true))
+    write_file("green.json", brief_shot(last_frame: 3, color: "green", pegs_hold: true))
     expect run_command("blue.json --out current").exit_code == 0
     expect run_command("green.json --out other").exit_code == 0
     before = (contents("current"), contents("other"))
