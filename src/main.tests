@@ -4,6 +4,7 @@ import io
 import sim
 import tasks
 import server/scenarios { CommandResult, check_concurrent, read_file, run_command, write_file }
+import ./end_to_end/saved { SavedRun, saved_run }
 import ./end_to_end/scenes { brief_shot, handkerchiefs, rising_gust, tea_towel, three_cues }
 
 fn with_tool(commands: fn()) { scenarios.run(main, autostart: false, commands) }
@@ -112,12 +113,6 @@ test "output that can't be saved exits with 1" with scenarios {
   })
 }
 
-fn saved_run(folder: Str) -> List<Text?> {
-  ["timeline.csv", "frame-0000.svg", "frame-0001.svg", "frame-0002.svg"].map(
-    name => read_file("{folder}/{name}")
-  )
-}
-
 test "whatever fails, a folder that has a timeline holds one whole run" with scenarios {
   with_tool(() => {
     write_file("old.json", brief_shot(last_frame: 2, color: "blue", pegs_hold: false))
@@ -127,7 +122,7 @@ test "whatever fails, a folder that has a timeline holds one whole run" with sce
     (earlier, whole) = (saved_run("shot"), saved_run("whole"))
     outcome = simulate(() => run_command("new.json --out shot"))
     found = saved_run("shot")
-    is_unfinished = outcome.exit_code != 0 and (found[0] is none or found == earlier)
+    is_unfinished = outcome.exit_code != 0 and (found.timeline is none or found == earlier)
     expect is_unfinished or found == whole
   })
 }
@@ -464,26 +459,26 @@ test "only the best take is saved, and its strengths and seed give the same file
   })
 }
 
-// The folder's frames, from 0 up to the first that's missing.
-fn saved_frames(folder: Str) -> List<Text> {
-  var frames = List<Text>()
-  while read_file("{folder}/frame-{frames.size.zero_pad(4)}.svg") is some(svg) { frames.push(svg) }
-  frames
-}
+// Makes a shot into a loop, as the animator used to by hand.
+fn there_and_back(shot: SavedRun) -> SavedRun {
+  forward = shot.frames.values()
+  var frames = Map<Text, Text>()
+  for at, svg in forward + forward[1..forward.size - 1].reversed() {
+    frames["frame-{at.zero_pad(4)}.svg"] = svg
+  }
 
-// What the animator used to do by hand.
-fn there_and_back(frames: [Text]) -> List<Text> { frames + frames[1..frames.size - 1].reversed() }
+  SavedRun { ..shot, frames }
+}
 
 // Saves a scene without --loop and then over that with it, and compares the two.
 fn expect_loop(source: Str, summary: Str, last_line: Str) {
   with_tool(() => {
     write_file("scene.json", source)
     expect run_command("scene.json --out shot") == CommandResult { stdout: "{summary}\n" }
-    (frames, rows) = (saved_frames("shot"), read_file("shot/timeline.csv"))
+    shot = saved_run("shot")
     expect run_command("scene.json --loop --out shot")
       == CommandResult { stdout: "{summary}\n{last_line}\n" }
-    expect saved_frames("shot") == there_and_back(frames)
-    expect rows is not none and read_file("shot/timeline.csv") == rows
+    expect shot.timeline is not none and saved_run("shot") == there_and_back(shot)
   })
 }
 
@@ -587,7 +582,7 @@ fn expect_no_loop(source: Str, message: Str, options: Str = "", stdout: Str = ""
         == CommandResult { exit_code: 2, stdout, stderr: "laundry: {message} (see --help)\n" }
     }
 
-    expect saved_run("shot") == earlier and saved_frames("new") == []
+    expect saved_run("shot") == earlier and saved_run("new") == SavedRun {}
   })
 }
 
@@ -621,9 +616,9 @@ test "a loop replaces a longer run, and is replaced by a shorter one" with scena
     expect run_command("short.json --out alone").exit_code == 0
     expect run_command("long.json --out shot").exit_code == 0
     expect run_command("short.json --loop --out shot").exit_code == 0
-    expect saved_frames("shot") == there_and_back(saved_frames("alone"))
+    expect saved_run("shot") == there_and_back(saved_run("alone"))
     expect run_command("short.json --out shot").exit_code == 0
-    expect saved_frames("shot") == saved_frames("alone")
+    expect saved_run("shot") == saved_run("alone")
   })
 }
 
@@ -633,8 +628,7 @@ test "whatever fails, a loop that has a timeline has its whole way back" with sc
     expect run_command("scene.json --out plain").exit_code == 0
     outcome = simulate(() => run_command("scene.json --loop --out shot"))
     if outcome.exit_code == 0 or read_file("shot/timeline.csv") is not none {
-      expect saved_frames("shot") == there_and_back(saved_frames("plain"))
-      expect read_file("shot/timeline.csv") == read_file("plain/timeline.csv")
+      expect saved_run("shot") == there_and_back(saved_run("plain"))
     }
   })
 }
@@ -754,7 +748,7 @@ test "a folder that ends in /. is that folder, whether or not it exists yet" wit
     for _ in 0..2 {  // The second run replaces the first.
       expect run_command("scene.json --out {folder}{ending}")
         == CommandResult { stdout: "{summary}\n" }
-      expect saved_run(folder) == saved_run("plain") and saved_frames(folder).size == 3
+      expect saved_run(folder) == saved_run("plain") and saved_run(folder).frames.size == 3
     }
 
     expect read_file("shot/notes.txt") == "Keep me.\n"
@@ -780,8 +774,6 @@ fn switch_folders(is_link: Bool) {
   })
 }
 
-fn contents(folder: Str) -> (List<Text?>, List<Text>) { (saved_run(folder), saved_frames(folder)) }
-
 test "whenever its path is switched, a run changes one folder, and leaves it whole" with scenarios {
   set_time_limit(120s)
   (is_link, operation) = (each(true, false), each(1..=90))
@@ -793,7 +785,7 @@ test "whenever its path is switched, a run changes one folder, and leaves it who
       expect run_command(run).exit_code == 0
     }
 
-    (earlier, kept, whole) = (contents("first"), contents("other"), contents("whole"))
+    (earlier, kept, whole) = (saved_run("first"), saved_run("other"), saved_run("whole"))
     by_hand(() => {
       if is_link {
         file_details.make_symlink("first", "current")
@@ -808,13 +800,13 @@ test "whenever its path is switched, a run changes one folder, and leaves it who
       () => run_command("red.json --loop --out current"),
       _ => {
         switch_folders(is_link)
-        contents("first")
+        saved_run("first")
       },
     )
 
     if operation == 90 { expect at_switch is none }  // So no operation was left out.
     has_begun = (at_switch else return) != earlier
-    found = (contents("first"), contents(if is_link { "other" } else { "current" }))
+    found = (saved_run("first"), saved_run(if is_link { "other" } else { "current" }))
     if has_begun {
       expect outcome.exit_code == 0 and found == (whole, kept)
     } else if outcome.exit_code == 0 {
@@ -832,7 +824,7 @@ test "a run whose folder is switched while it waits its turn changes neither" wi
     write_file("green.json", brief_shot(last_frame: 3, color: "green", pegs_hold: true))
     expect run_command("blue.json --out current").exit_code == 0
     expect run_command("green.json --out other").exit_code == 0
-    before = (contents("current"), contents("other"))
+    before = (saved_run("current"), saved_run("other"))
     var waiting = List<scenarios.HostProcess>()
     by_hand(() => {
       _lock = io.lock("current/")
@@ -842,6 +834,6 @@ test "a run whose folder is switched while it waits its turn changes neither" wi
     })
 
     expect waiting[0].wait_for_exit(1m) == 1 and waiting[0].stderr().contains("current")
-    expect (contents("first"), contents("current")) == before
+    expect (saved_run("first"), saved_run("current")) == before
   })
 }

@@ -26,7 +26,7 @@ pub fn handkerchiefs(
 }
 
 // A shot that's quick enough to save many times over, and whose color tells its frames from
-// another's. Unless its pegs hold, the second sheet's let go just before frame 2.
+// another's. Unless its pegs hold, the second sheet's let go between frames 1 and 2.
 pub fn brief_shot(last_frame: Int, color: Str, pegs_hold: Bool) -> Text {
   strength = if pegs_hold { 50.0 } else { 1e-6 }
   """
