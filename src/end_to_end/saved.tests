@@ -1,4 +1,4 @@
-// Reads back what a run saved on the simulated machine.
+// Reads back what a run saved or printed on the simulated machine.
 import io
 import system
 import server/scenarios { read_file }
@@ -20,4 +20,9 @@ pub fn saved_run(folder: Str) -> SavedRun {
     ),
     timeline: read_file("{folder}/timeline.csv"),
   }
+}
+
+// As they would be written in a sheet's `pegs`.
+pub fn printed_strengths(stdout: Str) -> Text {
+  stdout.lines().filter_map(row => row.cut_text("strength ").1?.cut(' ').0).join(", ")
 }
