@@ -1,5 +1,6 @@
 // These tests run the real main on a simulated machine. Each feature has more in end_to_end/.
 import server/scenarios { CommandResult, read_file, run_command, write_file }
+import ./end_to_end/saved { saved_run }
 import ./end_to_end/scenes { handkerchiefs, tea_towel }
 
 pub fn with_tool(commands: fn()) { scenarios.run(main, autostart: false, commands) }
@@ -44,6 +45,40 @@ test "it saves a frame for the start, the end and each moment between" with scen
     }
 
     expect read_file("shot/frame-0004.svg") is none
+  })
+}
+
+test "a frame rate needn't divide a second's steps" with scenarios {
+  source = `
+    {
+      "seconds": 1, "frames_per_second": 7, "line_height_cm": 100,
+      "camera": {"angle": 30, "zoom": 0.8}, "wind": {"breeze": 0},
+      "sheets": [
+        {
+          "width_cm": 100, "height_cm": 200, "weight_gsm": 500, "pegs": [50, 50, 50],
+          "weave": "check",
+          "stripes": [{"color": "navy", "width_cm": 10}, {"color": "#fff", "width_cm": 5}]
+        },
+        {"width_cm": 40, "height_cm": 40, "weight_gsm": 20, "pegs": [0.01]}
+      ]
+    }
+    `
+
+  summary = """
+    sheet 1 stayed on the line
+      peg 1: strength 50 N, peak load 1.16 N, held
+      peg 2: strength 50 N, peak load 2.46 N, held
+      peg 3: strength 50 N, peak load 1.21 N, held
+    sheet 2 tore free
+      peg 1: strength 0.01 N, peak load 0.0314 N, let go at 0.050 s (frame 1)
+    """
+
+  with_tool(() => {
+    write_file("scene.json", source)
+    expect run_command("scene.json -o shot") == CommandResult { stdout: "{summary}\n" }
+    shot = saved_run("shot")
+    expect shot.frames.keys() == List.filled_by(8, frame => "frame-000{frame}.svg")
+    expect shot.timeline?.cut('\n').1 == "0.050,30,1,2,1,0.01,0.0314,0\n"
   })
 }
 

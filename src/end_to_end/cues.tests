@@ -51,6 +51,29 @@ test "cues mix with strengths, and a peg may go late or out of turn" with scenar
   expect_summary(source, summary)
 }
 
+test "a streaming sheet loses its cued pegs, and stays on its last" with scenarios {
+  set_time_limit(120s)
+  source = `
+    {
+      "seconds": 3.25, "lead_in_seconds": 1,
+      "wind": {"gusts": [{"start": 0, "seconds": 12, "speed": 12, "heading": 0}]},
+      "sheets": [
+        {"width_cm": 200, "height_cm": 200, "pegs": [500, {"cue": 2.6}, {"cue": 2.3}, {"cue": 2}]}
+      ]
+    }
+    `
+
+  summary = """
+    sheet 1 stayed on the line
+      peg 1: strength 500 N, peak load 66.11 N, held
+      peg 2: strength 19.855 N, peak load 28.69 N, let go at 2.665 s (frame 64), 0.065 s after its cue
+      peg 3: strength 3.609 N, peak load 7.29 N, let go at 2.302 s (frame 56), 0.002 s after its cue
+      peg 4: strength 3.69 N, peak load 35.67 N, let go at 2.852 s (frame 69), 0.852 s after its cue
+    """
+
+  expect_summary(source, summary, "--seed 2")
+}
+
 test "a peg that misses its cue isn't an error" with scenarios {
   source = `
     {

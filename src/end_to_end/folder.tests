@@ -22,14 +22,16 @@ test "a run replaces a longer one's frames, and leaves other files alone" with s
 }
 
 test "the output never replaces the scene" with scenarios {
+  (path, folder) =
+    each(("timeline.csv", "."), ("timeline.csv", "./."), ("shot/timeline.csv", "shot"))
   with_tool(() => {
-    write_file("timeline.csv", handkerchiefs())
-    expect run_command("timeline.csv --out {each(".", "./.")}") == CommandResult {
+    write_file(path, handkerchiefs())
+    expect run_command("{path} --out {folder}") == CommandResult {
       exit_code: 1,
       stderr: "laundry: the output would replace the scene, timeline.csv\n",
     }
 
-    expect read_file("timeline.csv") == handkerchiefs()
+    expect read_file(path) == handkerchiefs()
   })
 }
 

@@ -47,3 +47,27 @@ test "gusts in any order give the shot of the earliest first" with scenarios {
 
   expect_summary(source, summary)
 }
+
+test "gusts that start together blow as one wind" with scenarios {
+  source = `
+    {
+      "seconds": 2, "lead_in_seconds": 0.1025,
+      "wind": {
+        "gusts": [
+          {"start": 0, "seconds": 4, "speed": 12},
+          {"start": 0, "seconds": 4, "speed": 3, "heading": 90},
+          {"start": 0, "seconds": 3, "speed": 6, "rise": 30}
+        ]
+      },
+      "sheets": [{"width_cm": 60, "height_cm": 80, "pegs": [99, 99]}]
+    }
+    `
+
+  summary = """
+    sheet 1 stayed on the line
+      peg 1: strength 99 N, peak load 5.54 N, held
+      peg 2: strength 99 N, peak load 3.49 N, held
+    """
+
+  expect_summary(source, summary)
+}

@@ -1,4 +1,5 @@
 // What --loop saves, and what it refuses.
+import io
 import server/scenarios { CommandResult, check_concurrent, read_file, run_command, write_file }
 import ../main { expect_summary, with_tool }
 import ./saved { SavedRun, saved_run }
@@ -171,7 +172,8 @@ fn expect_no_loop(source: Str, message: Str, options: Str = "", stdout: Str = ""
         == CommandResult { exit_code: 2, stdout, stderr: "laundry: {message} (see --help)\n" }
     }
 
-    expect saved_run("shot") == earlier and saved_run("new") == SavedRun {}
+    expect saved_run("shot") == earlier
+    expect not scenarios.main_host().run_function(() => io.exists("new") catch e { panic("{e}") })
   })
 }
 
@@ -179,6 +181,7 @@ test "a shot that has only frame 0 can't be looped, and no take of it is tried" 
   message = "--loop needs a shot of at least two frames"
   expect_no_loop(tea_towel(seconds: 0.02), message)
   expect_no_loop(tea_towel(seconds: 0.02, pegs: `30, {"cue": 0}`), message, "--takes 2")
+  expect_no_loop(tea_towel(seconds: 0.0), message, "--takes 2")  // It has no cue, either.
 }
 
 test "a shot can't be looped if a peg lets go, even at its last step" with scenarios {
@@ -189,6 +192,20 @@ test "a shot can't be looped if a peg lets go, even at its last step" with scena
   )
 }
 
+test "a shot can't be looped if a peg lets go in still air" with scenarios {
+  source = `
+    {
+      "seconds": 0.25, "overload_steps": 150, "wind": {"breeze": 0},
+      "sheets": [
+        {"width_cm": 40, "height_cm": 50, "pegs": [30, 30]},
+        {"width_cm": 40, "height_cm": 50, "pegs": [30, 0.001]}
+      ]
+    }
+    `
+
+  expect_no_loop(source, "--loop needs every peg to hold, but peg 2 of sheet 2 lets go by frame 6")
+}
+
 test "the best take can't be looped if a peg keeps its cue" with scenarios {
   expect_no_loop(
     rising_gust(`50, {"cue": 0}`),
@@ -196,4 +213,22 @@ test "the best take can't be looped if a peg keeps its cue" with scenarios {
     "--takes 1",
     stdout: "seed 1: 0 missed, worst delay 0.008 s\nbest take: seed 1\n",
   )
+}
+
+test "every take's line is printed before the best take's loop is refused" with scenarios {
+  source = `
+    {
+      "seconds": 1, "wind": {"breeze": 0},
+      "sheets": [{"width_cm": 40, "height_cm": 50, "pegs": [30, {"cue": 0}]}]
+    }
+    `
+
+  printed = """
+    seed 1: 0 missed, worst delay 0.050 s
+    seed 2: 0 missed, worst delay 0.050 s
+    best take: seed 1
+    """
+
+  message = "--loop needs every peg to hold, but peg 2 of sheet 1 lets go by frame 2"
+  expect_no_loop(source, message, "--takes 2", stdout: "{printed}\n")
 }

@@ -1,5 +1,5 @@
 // How --takes tries seeds and picks one.
-import server/scenarios { read_file, run_command, write_file }
+import server/scenarios { CommandResult, read_file, run_command, write_file }
 import ../main { expect_summary, with_tool }
 import ./saved { printed_strengths, saved_run }
 import ./scenes { rising_gust, tea_towel, three_cues }
@@ -92,5 +92,18 @@ test "takes that can't be tried are a bad option, and nothing is printed or save
     result = run_command("scene.json {options} --out shot")
     expect result.exit_code == 2 and result.stdout == "" and result.stderr.contains("takes")
     expect read_file("shot/frame-0000.svg") is none
+  })
+}
+
+test "a refusal of --takes gives its reason" with scenarios {
+  (pegs, message) = each(
+    ("30, 30", "--takes needs a scene that has a cue"),
+    (`30, {"cue": 0.5}`, "--takes would run past the largest seed"),
+  )
+
+  with_tool(() => {
+    write_file("scene.json", tea_towel(seconds: 1.0, pegs: pegs))
+    expect run_command("scene.json --seed {Int.max_value()} --takes 2")
+      == CommandResult { exit_code: 2, stderr: "laundry: {message} (see --help)\n" }
   })
 }
