@@ -1,11 +1,7 @@
 import ./cloth { Node }
-import ./helpers { rated }
+import ./helpers { firm_sheet, rated, unbreakable }
 import ./scene { Centimeters, Cued, GramsPerSquareMeter, LeadIn }
 import ./wind { Forecast, Gust, Heading, Speed }
-
-fn plan(width_cm: Centimeters, peg_count: Int) -> SheetPlan {
-  SheetPlan { width_cm, height_cm: 20, pegs: List.filled(peg_count, :rated(1000.0)) }
-}
 
 test "sheets hang in order between the posts, pegged at both corners" (
   first: Centimeters,
@@ -13,7 +9,7 @@ test "sheets hang in order between the posts, pegged at both corners" (
   extra_pegs: u8,
 ) {
   peg_count = 2 + Int(extra_pegs) % (first / 5)
-  sheets: List<SheetPlan> = [plan(first, peg_count), plan(second, 2)]
+  sheets: List<SheetPlan> = [firm_sheet(first, 20, peg_count), firm_sheet(second, 20, 2)]
   garden = Garden(Scene { seconds: 1.0, lead_in_seconds: 0.1, sheets })
   var edges: List<F64> = [0.0]
   for sheet in garden.sheets {
@@ -27,7 +23,7 @@ test "sheets hang in order between the posts, pegged at both corners" (
 }
 
 test "a square meter weighs what the scene says" {
-  expect cut_for(SheetPlan { ..plan(200, 2), height_cm: 50, weight_gsm: 180.0 }, 210).mass == 0.18
+  expect cut_for(SheetPlan { ..firm_sheet(200, 50, 2), weight_gsm: 180.0 }, 210).mass == 0.18
 }
 
 test "any wind leaves any small sheet finite, and above the ground" (
@@ -36,7 +32,9 @@ test "any wind leaves any small sheet finite, and above the ground" (
   seed: Int,
 ) {
   lead_in_seconds = each(0.0, 4.0)
-  sheets: List<SheetPlan> = [SheetPlan { ..plan(10, 3), weight_gsm, pegs: rated([0.01, 0.1, 1.0]) }]
+  sheets: List<SheetPlan> = [
+    SheetPlan { ..firm_sheet(10, 20, 3), weight_gsm, pegs: rated([0.01, 0.1, 1.0]) },
+  ]
   var garden =
     Garden(Scene { seed, seconds: 1.0, lead_in_seconds, line_height_cm: 10, wind, sheets })
   garden.advance_to(60)
@@ -55,7 +53,7 @@ test "a gust frees the sheet with weak pegs, and leaves the other" {
   var garden = Garden(Scene {
     seconds: 2.0,
     wind,
-    sheets: [plan(20, 2), SheetPlan { ..plan(20, 2), pegs: rated([0.2, 0.2]) }],
+    sheets: [firm_sheet(20, 20, 2), SheetPlan { ..firm_sheet(20, 20, 2), pegs: rated([0.2, 0.2]) }],
   })
 
   garden.advance_to(300)
@@ -66,7 +64,7 @@ test "a gust frees the sheet with weak pegs, and leaves the other" {
 }
 
 test "a full-size sheet doesn't stretch like rubber in a hurricane" {
-  light = SheetPlan { width_cm: 200, height_cm: 200, weight_gsm: 20.0, pegs: rated([1e9, 1e9]) }
+  light = SheetPlan { ..firm_sheet(200, 200, 2), weight_gsm: 20.0 }
   wind = Forecast { breeze: 50.0, heading: 10.0, turbulence: 1.0 }
   var garden =
     Garden(Scene { seconds: 1.0, lead_in_seconds: each(0.0, 4.0), wind, sheets: [light] })
@@ -74,12 +72,6 @@ test "a full-size sheet doesn't stretch like rubber in a hurricane" {
   cloth = garden.sheets[0].cloth
   expect (cloth.position(0, 40) - cloth.position(0, 0)).length() < 2.3
   expect (cloth.position(20, 0) - cloth.position(0, 0)).length() < 1.15
-}
-
-const unbreakable = 1e9
-
-fn pegged(width_cm: Centimeters, height_cm: Centimeters, peg_count: Int) -> SheetPlan {
-  SheetPlan { width_cm, height_cm, pegs: List.filled(peg_count, :rated(unbreakable)) }
 }
 
 // In newtons.
@@ -104,14 +96,15 @@ fn mean_loads(edit garden: Garden, steps: Int) -> List<F64> {
 
 // These once had a peg on every column of the mesh, and loads of 35 to 340 times their weight.
 test "close pegs carry the cloth, and don't push against each other" {
-  sheet = each(pegged(20, 190, 5), pegged(60, 60, 13), pegged(1000, 40, 41))
+  sheet = each(firm_sheet(20, 190, 5), firm_sheet(60, 60, 13), firm_sheet(1000, 40, 41))
   var garden = in_still_air([sheet])
   expect 0.9 < mean_loads(edit garden, 150).sum() / weight(sheet) < 1.5
 }
 
 // These were once racked between their pegs, at 17 to 215 times their weight.
 test "a short, high line doesn't stretch the sheets on its slopes" {
-  (sheet, count) = each((pegged(20, 20, 2), 2), (pegged(50, 50, 3), 2), (pegged(100, 100, 6), 1))
+  (sheet, count) =
+    each((firm_sheet(20, 20, 2), 2), (firm_sheet(50, 50, 3), 2), (firm_sheet(100, 100, 6), 1))
   var garden = in_still_air(List.filled(count, sheet), line_height_cm: 1000)
   expect 0.9 < mean_loads(edit garden, 300).sum() / weight(sheet) < 1.5
 }
@@ -119,10 +112,10 @@ test "a short, high line doesn't stretch the sheets on its slopes" {
 // They carry a little more than its weight, since the cloth also pulls them toward each other.
 test "in still air, the pegs of a full-size sheet carry its weight" {
   sheet = each(
-    pegged(200, 150, 5),
-    SheetPlan { ..pegged(200, 150, 9), weight_gsm: 2000.0 },
-    SheetPlan { ..pegged(240, 60, 13), weight_gsm: 20.0 },
-    pegged(60, 190, 4),
+    firm_sheet(200, 150, 5),
+    SheetPlan { ..firm_sheet(200, 150, 9), weight_gsm: 2000.0 },
+    SheetPlan { ..firm_sheet(240, 60, 13), weight_gsm: 20.0 },
+    firm_sheet(60, 190, 4),
   )
 
   var garden = in_still_air([sheet])
@@ -131,7 +124,7 @@ test "in still air, the pegs of a full-size sheet carry its weight" {
 }
 
 test "the ground takes the weight of the half of a sheet that lies on it" {
-  sheet = pegged(100, 400, 5)
+  sheet = firm_sheet(100, 400, 5)
   var garden = in_still_air([sheet])
   expect (mean_loads(edit garden, 600).sum() / weight(sheet)).is_near(0.5, 0.03)
 }
@@ -145,7 +138,7 @@ test "each peg carries the cloth that's nearest to it, before and after others l
     [0.5, 1.5, 0.0, 1.5, 1.5, 0.0, 1.0],
   )
 
-  var sheet = pegged(300, 100, 7)
+  var sheet = firm_sheet(300, 100, 7)
   for at, share in shares {
     if share == 0.0 { sheet.pegs[at] = :rated(1e-6) }
   }
@@ -160,7 +153,7 @@ test "each peg carries the cloth that's nearest to it, before and after others l
 }
 
 test "a weak corner peg unzips a row of pegs that would have held, one after another" {
-  var sheet = pegged(300, 100, 7)
+  var sheet = firm_sheet(300, 100, 7)
   sheet.pegs = List.filled(7, :rated(1.3 * weight(sheet) / 6.0))
   var flawed = copy sheet
   flawed.pegs[0] = :rated(1e-6)
@@ -172,7 +165,7 @@ test "a weak corner peg unzips a row of pegs that would have held, one after ano
 }
 
 test "sheets take up 90% of their width, 30 cm apart, on evenly spaced pegs" {
-  garden = in_still_air([plan(100, 4), plan(20, 1), plan(50, 2)])
+  garden = in_still_air([firm_sheet(100, 20, 4), firm_sheet(20, 20, 1), firm_sheet(50, 20, 2)])
   places = garden.sheets.map(sheet => sheet.fastenings.map(fastening => fastening.x.round_to(6)))
   expect places == [[0.3, 0.6, 0.9, 1.2], [1.5], [1.98, 2.43]]
   expect garden.line.length.is_near(2.73, 1e-9)
@@ -181,7 +174,7 @@ test "sheets take up 90% of their width, 30 cm apart, on evenly spaced pegs" {
 // These once had cells taller than the line, and loads of over 100 times their weight.
 test "a long sheet on a very low line doesn't wedge between its pegs and the ground" {
   (sheet, line_height_cm) =
-    each((pegged(12, 676, 3), 12), (pegged(43, 944, 9), 18), (pegged(25, 697, 6), 14))
+    each((firm_sheet(12, 676, 3), 12), (firm_sheet(43, 944, 9), 18), (firm_sheet(25, 697, 6), 14))
   var garden = in_still_air([sheet], line_height_cm)
   expect mean_loads(edit garden, 300).sum() < 0.2 * weight(sheet)
 }
@@ -194,7 +187,7 @@ fn loads_face_on(sheet: SheetPlan, breeze: Speed) -> List<F64> {
 }
 
 test "a gale that meets a sheet face on loads both corners alike" {
-  loads = loads_face_on(SheetPlan { ..pegged(60, 150, 7), weight_gsm: 20.0 }, 50.0)
+  loads = loads_face_on(SheetPlan { ..firm_sheet(60, 150, 7), weight_gsm: 20.0 }, 50.0)
   expect (loads[0] / loads[6]).is_near(1.0, 0.1)
 }
 
@@ -211,13 +204,13 @@ test "no peg in a face-on gale bears much more than its mirror image" (
   extra_pegs: u8,
   breeze: Gale,
 ) {
-  sheet = pegged(width_cm, height_cm, 2 + Int(extra_pegs) % (width_cm / 5))
+  sheet = firm_sheet(width_cm, height_cm, 2 + Int(extra_pegs) % (width_cm / 5))
   loads = loads_face_on(SheetPlan { ..sheet, weight_gsm: 20.0 }, breeze)
   expect every at, load in loads { load < 1.3 * loads[loads.size - 1 - at] }
 }
 
 test "in still air, two pegs hold a sheet that either could bear alone" {
-  (sheet, line_height_cm) = each((pegged(300, 30, 2), 210), (pegged(227, 123, 2), 894))
+  (sheet, line_height_cm) = each((firm_sheet(300, 30, 2), 210), (firm_sheet(227, 123, 2), 894))
   var garden = in_still_air(
     [SheetPlan { ..sheet, pegs: rated([weight(sheet), weight(sheet)]) }],
     line_height_cm,
@@ -236,7 +229,7 @@ test "in still air, a new sheet's load never changes by as much as its weight" (
   line_height_cm: Centimeters,
 ) {
   set_time_limit(120s)
-  sheet = pegged(width_cm, height_cm, min(peg_count, 1 + width_cm / 5))
+  sheet = firm_sheet(width_cm, height_cm, min(peg_count, 1 + width_cm / 5))
   var garden = in_still_air([sheet], line_height_cm)
   totals = List.filled_by(300, _ => mean_loads(edit garden, 1).sum() / weight(sheet))
   expect (try totals.max()) - (try totals.min()) < 1.0
@@ -267,8 +260,8 @@ test "a shot in a steady breeze opens as if that wind had built up gently before
   breeze: Blowing,
   heading: Heading,
 ) {
-  sheet = pegged(width_cm, height_cm, min(peg_count, 1 + width_cm / 5))
-  sheets: List<SheetPlan> = [SheetPlan { ..sheet, weight_gsm }, pegged(10, 10, 2)]
+  sheet = firm_sheet(width_cm, height_cm, min(peg_count, 1 + width_cm / 5))
+  sheets: List<SheetPlan> = [SheetPlan { ..sheet, weight_gsm }, firm_sheet(10, 10, 2)]
   steady = Forecast { breeze, heading, turbulence: 0.0 }
   gust = Gust { start: 0.0, seconds: 8.0, speed: breeze, heading: none }
   building = Forecast { ..steady, breeze: 0.0, gusts: [gust] }
@@ -288,7 +281,8 @@ test "a shot in a steady breeze opens as if that wind had built up gently before
 
 // How a small sheet lies and moves in frame 0.
 fn opening_nodes(wind: Forecast, seed: Int = 1, lead_in_seconds: LeadIn = 4.0) -> List<Node> {
-  garden = Garden(Scene { seed, seconds: 1.0, lead_in_seconds, wind, sheets: [plan(20, 2)] })
+  garden =
+    Garden(Scene { seed, seconds: 1.0, lead_in_seconds, wind, sheets: [firm_sheet(20, 20, 2)] })
   garden.sheets[0].cloth.nodes
 }
 
@@ -379,15 +373,15 @@ test "cued pegs run as their strengths would, and a thousandth weaker, each woul
 
 // A bed sheet that streams along the line, with these strengths or cues.
 fn streaming(pegs: Str) -> Scene {
-  source = `
-    {
+  source = """
+    \{
       "seconds": 4,
-      "wind": {"gusts": [{"start": 0, "seconds": 12, "speed": 12, "heading": 0}]},
-      "sheets": [{"width_cm": 200, "height_cm": 200, "pegs": [PEGS]}]
+      "wind": \{"gusts": [\{"start": 0, "seconds": 12, "speed": 12, "heading": 0}]},
+      "sheets": [\{"width_cm": 200, "height_cm": 200, "pegs": [{pegs}]}]
     }
-    `
+    """
 
-  scene.parse(source.replace("PEGS", pegs)) catch e { panic("{e}") }
+  scene.parse(source) catch e { panic("{e}") }
 }
 
 test "a peg that lets go in a wind along the line doesn't jolt its neighbors" {
@@ -416,7 +410,12 @@ test "a sheet streams on downwind as its pegs let go one by one" {
 test "after pegs let go in a gale, the one that's left bears the sheet as if it always had" {
   set_time_limit(120s)
   (breeze, weight_gsm) = each((50.0, 20.0), (25.0, 300.0))
-  sheet = SheetPlan { ..pegged(200, 200, 3), weight_gsm, pegs: rated([unbreakable, 1e-9, 1e-9]) }
+  sheet = SheetPlan {
+    ..firm_sheet(200, 200, 3),
+    weight_gsm,
+    pegs: rated([unbreakable, 1e-9, 1e-9]),
+  }
+
   wind = Forecast { breeze, heading: 0.0 }
   scene = Scene { seconds: 3.5, lead_in_seconds: 1.0, overload_steps: 300, wind, sheets: [sheet] }
   torn = after_run(scene).sheets[0]

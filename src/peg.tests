@@ -1,3 +1,5 @@
+import ./helpers { after_loads }
+
 // Returns the step, counted from 1, at which a 10 N peg lets go.
 fn release_step(overload_steps: OverloadSteps, loads: [F64]) -> Int? {
   var peg = Peg(10.0, overload_steps)
@@ -32,15 +34,8 @@ test "a peg stays open when the load has gone" {
 }
 
 test "a peg remembers when it let go, and the most that it bore until then" {
-  var peg = Peg(10.0, 2)
-  for load in [1.0, 15.0, 11.0, 99.0] { peg.bear(load) }
+  peg = after_loads(Peg(10.0, 2), [1.0, 15.0, 11.0, 99.0])
   expect peg.steps_held == 3 and peg.peak_load == 15.0
-}
-
-fn after_loads(take peg: Peg, loads: [F64]) -> Peg {
-  var loaded = peg
-  for load in loads { loaded.bear(load) }
-  loaded
 }
 
 // The strength that a cued peg is given, and the step at which it lets go.

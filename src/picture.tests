@@ -1,7 +1,7 @@
 import ./camera { Spot, View }
 import ./canvas { px }
 import ./cloth { Cloth }
-import ./helpers { rated }
+import ./helpers { rated, unbreakable }
 import ./pattern { Stripe, Weave }
 import ./scene { Centimeters, SheetPlan }
 import ./wind { Forecast }
@@ -257,7 +257,7 @@ fn Still.has_cloth_at(self, point: Vector) -> Bool {
 }
 
 test "a wide sheet that hangs by its middle peg is drawn touching it" {
-  wide = SheetPlan { width_cm: 1000, height_cm: 20, pegs: rated([1e-6, 1e9, 1e-6]) }
+  wide = SheetPlan { width_cm: 1000, height_cm: 20, pegs: rated([1e-6, unbreakable, 1e-6]) }
   still = Still(Scene { seconds: 1.0, line_height_cm: 600, sheets: [wide] }, 600)
   expect still.has_cloth_at(still.garden.line.point_at(still.garden.line.length / 2.0))
 }
@@ -272,7 +272,7 @@ test "cloth is drawn under every peg that holds, whatever its width and stripes"
 ) {
   plan = SheetPlan {
     ..woven(width_cm, 10, weave, [("red", stripe_cm), ("blue", 3)]),
-    pegs: List.filled(min(peg_count, 1 + width_cm / 5), :rated(1e9)),
+    pegs: List.filled(min(peg_count, 1 + width_cm / 5), :rated(unbreakable)),
   }
 
   still = Still(Scene { seconds: 1.0, sheets: [plan] }, 30)

@@ -1,5 +1,6 @@
 import sim
 import tasks
+import ./helpers { unbreakable }
 import ./peg { Strength }
 import ./scene { GramsPerSquareMeter }
 import ./wind { Forecast, Speed }
@@ -7,7 +8,6 @@ import ./wind { Forecast, Speed }
 const washing_line = Line { length: 3.0, height: 2.0 }
 const towel = Cut { width: 0.6, height: 0.6, mass: 0.1, columns: 4, rows: 4 }
 const towel_weight = 0.981
-const unbreakable = 1e9
 const calm = Forecast { breeze: 0.0 }
 
 fn hang(strengths: [Strength], cut: Cut = towel) -> Sheet {

@@ -1,17 +1,15 @@
-// Bears a load of 1 N at each step until `overloaded_at`, and then 2 N, for ten steps in all.
-fn after_ten_steps(take peg: Peg, overloaded_at: Int) -> Peg {
-  var loaded = peg
-  for step in 1..=10 {
-    loaded.bear(if step < overloaded_at { 1.0 } else { 2.0 })
-  }
+import ./helpers { after_loads }
 
-  loaded
+// Loads for ten steps, which rise from 1 N to 2 N at this one.
+fn rising_at(step: Int) -> List<F64> {
+  List.filled_by(10, at => if at + 1 < step { 1.0 } else { 2.0 })
 }
 
 test "only cued pegs count, as a miss if they held and by their delay if they didn't" {
-  plain = [after_ten_steps(Peg(1.5, 1), 10), after_ten_steps(Peg(1.5, 1), 11)]
-  (prompt, late) = (after_ten_steps(Peg.cued(9, 1), 9), after_ten_steps(Peg.cued(2, 1), 6))
-  held = after_ten_steps(Peg.cued(2, 1), 11)
+  plain = [after_loads(Peg(1.5, 1), rising_at(10)), after_loads(Peg(1.5, 1), rising_at(11))]
+  prompt = after_loads(Peg.cued(9, 1), rising_at(9))
+  late = after_loads(Peg.cued(2, 1), rising_at(6))
+  held = after_loads(Peg.cued(2, 1), rising_at(11))
   expect judge(7, plain + [held, held]) == Take { seed: 7, missed: 2, worst_delay: 0 }
   expect judge(7, plain + [prompt, late, held]) == Take { seed: 7, missed: 1, worst_delay: 4 }
 }

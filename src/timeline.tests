@@ -12,7 +12,7 @@ table Grip | strength: Strength {
 
 type Grips = List<Grip> where 1 <= it.size <= 3
 
-fn plan(grips: Grips) -> SheetPlan {
+fn on_grips(grips: Grips) -> SheetPlan {
   SheetPlan { width_cm: 10, height_cm: 20, pegs: grips.map(grip => PegPlan.rated(grip.strength)) }
 }
 
@@ -20,7 +20,8 @@ test "the timeline lists each peg at the step when it was seen to let go" (
   left: Grips,
   right: Grips,
 ) {
-  var garden = Garden(Scene { seconds: 1.0, overload_steps: 5, sheets: [plan(left), plan(right)] })
+  var garden =
+    Garden(Scene { seconds: 1.0, overload_steps: 5, sheets: [on_grips(left), on_grips(right)] })
   var expected = List<Text>(), open = Set<(Int, Int)>()
   for step in 1..=100 {
     garden.advance_to(step)
@@ -40,7 +41,8 @@ test "the timeline lists each peg at the step when it was seen to let go" (
 }
 
 test "a sheet that has one peg left has stayed on the line" {
-  var garden = Garden(Scene { seconds: 1.0, overload_steps: 5, sheets: [plan([:flimsy, :strong])] })
+  var garden =
+    Garden(Scene { seconds: 1.0, overload_steps: 5, sheets: [on_grips([:flimsy, :strong])] })
   garden.advance_to(30)
   text = summary(garden.sheets, 600)
   rows = text.lines()
