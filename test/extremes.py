@@ -1,8 +1,9 @@
 #!/usr/bin/env python3
 # Every combination of the ends of a sheet's ranges, in a hurricane that blows along, down and then
 # up. The program panics if the motion stops being finite.
-import itertools, json, os, pathlib, subprocess, sys
+import itertools, subprocess, sys
 from concurrent.futures import ThreadPoolExecutor
+from helpers import program, write_scene
 
 # More pegs need a finer mesh, so slow/extremes.sh tries the most that there can be, and a lead-in.
 peg_limit, lead_in = map(int, sys.argv[1:] or (21, 0))
@@ -21,9 +22,8 @@ def check(width, height, weight, line_height):
               for pegs in ([1e300], [1e300] * most, [1e-300] * 2)]
     scene = {"seconds": 0.8, "lead_in_seconds": lead_in, "line_height_cm": line_height,
              "wind": wind, "sheets": sheets}
-    file = pathlib.Path(f"{width}-{height}-{weight}-{line_height}.json")
-    file.write_text(json.dumps(scene))
-    run = subprocess.run([os.environ["PROGRAM"], file], capture_output=True, text=True)
+    file = write_scene(f"{width}-{height}-{weight}-{line_height}.json", scene)
+    run = subprocess.run([program, file], capture_output=True, text=True)
     case = (width, height, weight, line_height, run.stderr)
     assert run.returncode == 0, case
     assert "NaN" not in run.stdout and "Infinity" not in run.stdout, case

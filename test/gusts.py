@@ -1,7 +1,8 @@
 #!/usr/bin/env python3
 # A sheet that only just tears free does so in the same way, however its gusts are listed.
-import itertools, json, os, pathlib, subprocess
+import itertools
 from concurrent.futures import ThreadPoolExecutor
+from helpers import film, write_scene
 
 gusts = [
     {"start": 0.5, "seconds": 6, "speed": 7, "rise": 20},
@@ -10,18 +11,15 @@ gusts = [
 ]
 
 
-# Returns what's printed, and what's saved.
-def film(number, order):
-    scene, folder = pathlib.Path(f"{number}.json"), pathlib.Path(f"shot-{number}")
-    scene.write_text(json.dumps({
+def film_in_order(number, order):
+    scene_file = write_scene(f"{number}.json", {
         "seconds": 8, "frames_per_second": 4, "wind": {"gusts": order},
         "sheets": [{"width_cm": 150, "height_cm": 120, "pegs": [8, 8, 8]}],
-    }))
-    summary = subprocess.check_output([os.environ["PROGRAM"], scene, "--out", folder], text=True)
-    return summary, {file.name: file.read_bytes() for file in folder.iterdir()}
+    })
+    return film(scene_file, f"shot-{number}")
 
 
 with ThreadPoolExecutor(3) as pool:
-    shots = list(pool.map(film, range(6), itertools.permutations(gusts)))
-assert shots[0][0].startswith("sheet 1 tore free\n")
-assert all(shot == shots[0] for shot in shots)
+    first, *others = pool.map(film_in_order, range(6), itertools.permutations(gusts))
+assert first.printed.startswith("sheet 1 tore free\n")
+assert all((run.printed, run.files) == (first.printed, first.files) for run in others)

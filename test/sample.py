@@ -1,10 +1,11 @@
 #!/usr/bin/env python3
 # Runs the sample scene at its real size, twice, and reads what it saves.
-import csv, filecmp, os, pathlib, subprocess
+import csv, filecmp, os, subprocess
 import xml.etree.ElementTree as xml
+from helpers import examples, program
 
-scene = pathlib.Path(__file__).resolve().parent.parent / "examples" / "escape.json"
-runs = [subprocess.Popen([os.environ["PROGRAM"], scene, "--out", out]) for out in ("one", "two")]
+scene = examples / "escape.json"
+runs = [subprocess.Popen([program, scene, "--out", out]) for out in ("one", "two")]
 assert [run.wait() for run in runs] == [0, 0]
 
 frames = [f"frame-{number:04}.svg" for number in range(9 * 24 + 1)]
