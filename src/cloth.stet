@@ -1,8 +1,8 @@
 // Cloth as a mesh of equal masses, which links hold apart. It moves in very short ticks, each of
 // which lets the nodes coast and then corrects every link once (position-based dynamics).
 import ./space { Vector, vector }
+import ./timing { ticks_per_second }
 
-pub const ticks_per_second = 2400
 const tick_seconds = 1.0 / F64(ticks_per_second)
 
 pub const gravity = 9.81

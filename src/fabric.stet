@@ -4,9 +4,8 @@ import colors { Color }
 import markup
 import ./canvas { Canvas, path_through }
 import ./cloth { Cloth }
-import ./garden { meters }
 import ./pattern { Patch }
-import ./space { Vector, vector }
+import ./space { Vector, meters, vector }
 
 // The direction of the sun, which is high on the viewer's left.
 pub const sun = vector(-0.6, 0.6, -0.53)

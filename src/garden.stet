@@ -3,13 +3,13 @@ import ./cloth { Cut }
 import ./line { Line }
 import ./peg { OverloadSteps, Peg }
 import ./scene { Centimeters, PegPlan, Scene, SheetPlan }
-import ./sheet { Sheet, gather, peg_gaps, steps_per_second }
+import ./sheet { Sheet, gather, peg_gaps }
+import ./space { meters }
+import ./timing { seconds_at }
 import ./wind { Wind }
 
 // Bare line, in meters, between sheets and beside each post.
 const spacing = 0.3
-
-pub fn meters(centimeters: Int) -> F64 { F64(centimeters) / 100.0 }
 
 // Cells are about 5 cm across, and larger on a sheet of over 2 m.
 fn cells_along(length_cm: Int) -> Int { length_cm.ceil_div(5).clamp(4, 40) }
@@ -130,8 +130,6 @@ pub fn Garden.new(scene: Scene) -> Garden {
   lead_in(edit sheets, wind, scene.lead_in_steps())
   Garden { line, sheets, wind, scene: proof_only(scene) }
 }
-
-pub fn seconds_at(step: Int) -> F64 { F64(step) / F64(steps_per_second) }
 
 // For claims, which can't call a method that edits.
 fn stepped(take sheet: Sheet, wind: Wind) -> Sheet {

@@ -1,7 +1,8 @@
 // A loop plays the shot forward and then back. It turns at the shot's last frame.
 import ./garden { Garden, steps_add_up, steps_later }
-import ./scene { Scene, frame_of_step }
+import ./scene { Scene }
 import ./sheet { Sheet }
+import ./timing { frame_of_step }
 
 // Why a shot can't be looped. Sheets and pegs are numbered from 1.
 pub type Refusal = one_frame | peg_lets_go(sheet_number: Int, peg_number: Int, frame: Int)

@@ -4,11 +4,12 @@ import system
 import ./garden { Garden, is_at_step, steps_add_up, steps_later }
 import ./looping { are_pegged }
 import ./picture { Stage }
-import ./scene { Scene, step_of_frame }
+import ./scene { Scene }
 import ./sheet { Sheet }
 import ./shot { Shot }
 import ./takes { Take, TakeCount, is_better }
 import ./timeline
+import ./timing { step_of_frame }
 
 // Blows wind at sheets on a washing line, and prints what became of each peg.
 data Options {

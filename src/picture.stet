@@ -6,13 +6,14 @@ import ./camera { Camera, picture_height, picture_width }
 import ./canvas { Canvas, path_through }
 import ./cloth { gravity }
 import ./fabric
-import ./garden { Garden, seconds_at }
+import ./garden { Garden }
 import ./line { Line }
 import ./pattern { Patch, has_no_holes, is_woven }
 import ./scene { Scene, SheetPlan }
 import ./scenery { Scenery }
 import ./sheet { Fastening, peg_gaps }
 import ./space { Vector, vector }
+import ./timing { seconds_at }
 
 const post_color = colors.rgb(122, 90, 62)
 const rope_color = colors.rgb(84, 76, 68)

@@ -5,7 +5,8 @@ import json { Json }
 import ./camera { View }
 import ./pattern { Stripe, Stripes, Weave }
 import ./peg { OverloadSteps, Strength }
-import ./sheet { peg_gaps, steps_per_second }
+import ./sheet { peg_gaps }
+import ./timing { FrameRate, nearest_frame, nearest_step, step_of_frame }
 import ./wind { Forecast }
 
 // The mesh is only tested on cloth of these sizes and weights.
@@ -14,7 +15,6 @@ pub type GramsPerSquareMeter = F64 where 20.0 <= it <= 2000.0, "must be 20 to 20
 
 pub type RunningTime = F64 where 0.0 <= it <= 86_400.0, "must be 0 to 86400"
 pub type LeadIn = F64 where 0.0 <= it <= 60.0, "must be 0 to 60"
-pub type FrameRate = Int where 1 <= it <= steps_per_second
 pub type CueTime = F64 where 0.0 <= it <= F64.max_value(), "must be 0 or more"
 
 pub data Cued { cue: CueTime }
@@ -64,24 +64,6 @@ pub fn parse(source: [u8]) -> Scene {
   scene
 }
 
-// Whether a time is written as exactly halfway between two steps or frames. That takes its digits,
-// since the float can be a little short. No such time has more than ten decimal places.
-fn is_halfway(seconds: F64, rate: FrameRate) -> Bool {
-  (digits, exponent) = seconds.decimal_digits() else panic("a time is finite")
-  if not -10 <= exponent < 0 { return false }
-  one = 10.pow(-exponent)
-  digits % one * rate % one == one / 2
-}
-
-// The nearest step or frame, and the later from halfway. This stays a float, since a cue that's far
-// too late wouldn't fit in an Int.
-fn nearest_count(seconds: F64, rate: FrameRate) -> F64 {
-  count = seconds * F64(rate)
-  if is_halfway(seconds, rate) { count.ceil() } else { count.round() }
-}
-
-fn nearest_step(seconds: F64) -> F64 { nearest_count(seconds, steps_per_second) }
-
 pub fn Cued.step(self) -> Size {
   nearest_step(@cue).to_int() else panic("a cue is in the shot")
 }
@@ -95,18 +77,7 @@ pub fn Scene.lead_in_steps(self) -> Size {
 
 // Frame 0 shows the start, and this one the end.
 pub fn Scene.last_frame(self) -> Size {
-  nearest_count(@seconds, @frames_per_second).to_int() else panic("the running time has a range")
+  nearest_frame(@seconds, @frames_per_second).to_int() else panic("the running time has a range")
 }
 
 pub fn Scene.last_step(self) -> Int { step_of_frame(@last_frame(), @frames_per_second) }
-
-// How many steps have been taken when a frame is drawn.
-pub fn step_of_frame(frame: Size, rate: FrameRate) -> Int { frame * steps_per_second / rate }
-
-// The first frame that shows what happened at a step.
-pub fn frame_of_step(step: Size, rate: FrameRate) -> Int {
-  claim step_of_frame(result, rate) >= step
-  claim result == 0 or step_of_frame(result - 1, rate) < step
-
-  (step * rate).ceil_div(steps_per_second)
-}

@@ -34,15 +34,6 @@ test "a mistake in a scene is named" {
   expect complaint(smallest.replace(right, wrong)).contains(expected)
 }
 
-test frame_of_step {
-  0, 24  => 0
-  1, 24  => 1
-  25, 24 => 1
-  26, 24 => 2
-  85, 7  => 1
-  86, 7  => 2
-}
-
 test "the defaults are those in the README" {
   spelled_out = `
     {

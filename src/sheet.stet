@@ -1,15 +1,12 @@
 // A sheet: cloth that's held by its pegs and stopped by the ground. A peg's load is just the force
 // that it takes to hold the cloth back, so when one lets go the cloth passes its share on.
 import math { pi }
-import ./cloth { Cloth, Cut, Draft, Node, ticks_per_second }
+import ./cloth { Cloth, Cut, Draft, Node }
 import ./line { Line }
 import ./peg { Peg }
 import ./space { Vector, vector }
+import ./timing { ticks_per_second, ticks_per_step }
 import ./wind { Wind }
-
-// The wind is sampled and the pegs are judged once a step.
-pub const steps_per_second = 600
-const ticks_per_step = ticks_per_second / steps_per_second
 
 // A sheet takes up this share of its width on the line, which leaves it some slack to billow.
 pub const gather = 0.9

@@ -3,6 +3,7 @@ import tasks
 import ./helpers { unbreakable }
 import ./peg { Strength }
 import ./scene { GramsPerSquareMeter }
+import ./timing { steps_per_second }
 import ./wind { Forecast, Speed }
 
 const washing_line = Line { length: 3.0, height: 2.0 }

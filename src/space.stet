@@ -6,6 +6,8 @@ pub type Vector = vectors.Vec3<F64>
 
 pub inline fn vector(x: F64, y: F64, z: F64) -> Vector { vectors.vec3(x, y, z) }
 
+pub fn meters(centimeters: Int) -> F64 { F64(centimeters) / 100.0 }
+
 // Rises smoothly from 0 to 1 as `t` does, and is level outside that range.
 pub fn ease(t: F64) -> F64 {
   part = t.clamp(0.0, 1.0)

@@ -1,7 +1,8 @@
 // A take is the scene run with one seed, and judged by how well its pegs keep their cues.
-import ./garden { Garden, seconds_at }
+import ./garden { Garden }
 import ./peg { Peg }
 import ./scene { Scene }
+import ./timing { seconds_at }
 
 pub type TakeCount = Int where 1 <= it <= 100
 

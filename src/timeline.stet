@@ -1,8 +1,7 @@
 // The timeline of the pegs that failed. Sheets and pegs are numbered from 1, from the left.
-import ./garden { seconds_at }
 import ./peg { Peg }
-import ./scene { FrameRate, frame_of_step }
 import ./sheet { Fastening, Sheet }
+import ./timing { FrameRate, frame_of_step, seconds_at }
 
 data Release { sheet_number: Int, peg_number: Int, peg: Peg }
 
