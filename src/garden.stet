@@ -14,33 +14,36 @@ const spacing = 0.3
 // Cells are about 5 cm across, and larger on a sheet of over 2 m.
 fn cells_along(length_cm: Int) -> Int { length_cm.ceil_div(5).clamp(4, 40) }
 
-fn cut_for(plan: SheetPlan, line_height_cm: Centimeters) -> Cut {
+fn cut_for(sheet_plan: SheetPlan, line_height_cm: Centimeters) -> Cut {
   // There's a free column between any two pegs. Without one the slack couldn't fold, and it would
   // push them apart like a rod.
-  claim result.columns >= 2 * (plan.pegs.size - 1)
+  claim result.columns >= 2 * (sheet_plan.pegs.size - 1)
 
   // A cell is at most half as tall as the line, or it could wedge between a peg and the ground.
-  claim result.rows * line_height_cm >= 2 * plan.height_cm
+  claim result.rows * line_height_cm >= 2 * sheet_plan.height_cm
 
-  gaps = peg_gaps(plan.pegs.size)
-  (width, height) = (meters(plan.width_cm), meters(plan.height_cm))
+  gaps = peg_gaps(sheet_plan.pegs.size)
+  (width, height) = (meters(sheet_plan.width_cm), meters(sheet_plan.height_cm))
   Cut {
     width,
     height,
-    mass: width * height * plan.weight_gsm / 1000.0,
-    columns: max(cells_along(plan.width_cm), 2 * gaps).round_up(gaps),
-    rows: max(cells_along(plan.height_cm), (2 * plan.height_cm).ceil_div(line_height_cm)),
+    mass: width * height * sheet_plan.weight_gsm / 1000.0,
+    columns: max(cells_along(sheet_plan.width_cm), 2 * gaps).round_up(gaps),
+    rows: max(
+      cells_along(sheet_plan.height_cm),
+      (2 * sheet_plan.height_cm).ceil_div(line_height_cm),
+    ),
   }
 }
 
-fn peg_for(plan: PegPlan, overload_steps: OverloadSteps) -> Peg {
-  match plan {
+fn peg_for(peg_plan: PegPlan, overload_steps: OverloadSteps) -> Peg {
+  match peg_plan {
     :rated(strength) => Peg(strength, overload_steps)
     :cued(cued) => Peg.cued(cued.step(), overload_steps)
   }
 }
 
-fn room_for(plan: SheetPlan) -> F64 { gather * meters(plan.width_cm) + spacing }
+fn room_for(sheet_plan: SheetPlan) -> F64 { gather * meters(sheet_plan.width_cm) + spacing }
 
 pub type Garden {
   pub readonly line: Line,
@@ -60,20 +63,20 @@ pub type Garden {
       and has_pegs(sheet, @scene.sheets[at].pegs, @scene.overload_steps)
   }
 
-spec fn is_cut_to(cut: Cut, plan: SheetPlan) -> Bool {
-  identical(cut.width, F64(plan.width_cm) / 100.0)
-    and identical(cut.height, F64(plan.height_cm) / 100.0)
-    and identical(cut.mass, cut.width * cut.height * plan.weight_gsm / 1000.0)
+spec fn is_cut_to(cut: Cut, sheet_plan: SheetPlan) -> Bool {
+  identical(cut.width, F64(sheet_plan.width_cm) / 100.0)
+    and identical(cut.height, F64(sheet_plan.height_cm) / 100.0)
+    and identical(cut.mass, cut.width * cut.height * sheet_plan.weight_gsm / 1000.0)
 }
 
-spec fn has_pegs(sheet: Sheet, plans: [PegPlan], overload_steps: Int) -> Bool {
-  sheet.fastenings.size == plans.size and every at, fastening in sheet.fastenings {
-    is_as_planned(fastening.peg, plans[at]) and fastening.peg.overload_steps == overload_steps
+spec fn has_pegs(sheet: Sheet, peg_plans: [PegPlan], overload_steps: Int) -> Bool {
+  sheet.fastenings.size == peg_plans.size and every at, fastening in sheet.fastenings {
+    is_as_planned(fastening.peg, peg_plans[at]) and fastening.peg.overload_steps == overload_steps
   }
 }
 
-spec fn is_as_planned(peg: Peg, plan: PegPlan) -> Bool {
-  match plan {
+spec fn is_as_planned(peg: Peg, peg_plan: PegPlan) -> Bool {
+  match peg_plan {
     :rated(strength) => peg.cue is none and peg.strength == strength
     :cued(cued) => peg.cue == cued.step()
   }
@@ -116,14 +119,14 @@ pub fn Garden.new(scene: Scene) -> Garden {
     identical(opening, Wind(scene.wind, scene.seed)) and steps == scene.lead_in_steps()
   }
 
-  length = spacing + scene.sheets.sum(plan => room_for(plan))
+  length = spacing + scene.sheets.sum(sheet_plan => room_for(sheet_plan))
   line = Line { length, height: meters(scene.line_height_cm) }
   var sheets = List<Sheet>(), left = spacing
-  for plan in scene.sheets {
-    cut = cut_for(plan, scene.line_height_cm)
-    pegs = plan.pegs.map(peg => peg_for(peg, scene.overload_steps))
+  for sheet_plan in scene.sheets {
+    cut = cut_for(sheet_plan, scene.line_height_cm)
+    pegs = sheet_plan.pegs.map(peg_plan => peg_for(peg_plan, scene.overload_steps))
     sheets.push(Sheet.hang(line, left, cut, pegs))
-    left += room_for(plan)
+    left += room_for(sheet_plan)
   }
 
   wind = Wind(scene.wind, scene.seed)
@@ -156,7 +159,7 @@ fn Garden.step(edit self) {
 
   for edit sheet in @sheets { sheet.step(@wind) }
   @steps_taken += 1
-  @wind.advance_to(seconds_at(@steps_taken))
+  @wind.advance_to_time(seconds_at(@steps_taken))
 }
 
 // For claims, like `stepped`.
@@ -179,7 +182,7 @@ pub proof fn steps_add_up(garden: Garden, first: Int, more: Int) {
   if more > 0 { steps_add_up(garden, first, more - 1) }
 }
 
-pub fn Garden.advance_to(edit self, step: Int) {
+pub fn Garden.advance_to_step(edit self, step: Int) {
   claim identical(@scene, old @scene) and @steps_taken == max(old @steps_taken, step)
   claim keeps_open(old @sheets, @sheets)
   claim Garden.step.calls.size == @steps_taken - old @steps_taken

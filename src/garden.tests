@@ -37,7 +37,7 @@ test "any wind leaves any small sheet finite, and above the ground" (
   ]
   var garden =
     Garden(Scene { seed, seconds: 1.0, lead_in_seconds, line_height_cm: 10, wind, sheets })
-  garden.advance_to(60)
+  garden.advance_to_step(60)
   expect garden.sheets[0].cloth.nodes.all(
     node => node.position.is_finite() and node.position.y >= 0.0
   )
@@ -56,9 +56,9 @@ test "a gust frees the sheet with weak pegs, and leaves the other" {
     sheets: [firm_sheet(20, 20, 2), SheetPlan { ..firm_sheet(20, 20, 2), pegs: rated([0.2, 0.2]) }],
   })
 
-  garden.advance_to(300)
+  garden.advance_to_step(300)
   expect garden.sheets.map(sheet => sheet.pegs_left()) == [2, 2]
-  garden.advance_to(1200)
+  garden.advance_to_step(1200)
   expect garden.sheets.map(sheet => sheet.pegs_left()) == [2, 0]
   expect garden.sheets[1].cloth.nodes.all(node => node.position.z > 2.0)
 }
@@ -68,7 +68,7 @@ test "a full-size sheet doesn't stretch like rubber in a hurricane" {
   wind = Forecast { breeze: 50.0, heading: 10.0, turbulence: 1.0 }
   var garden =
     Garden(Scene { seconds: 1.0, lead_in_seconds: each(0.0, 4.0), wind, sheets: [light] })
-  garden.advance_to(120)
+  garden.advance_to_step(120)
   cloth = garden.sheets[0].cloth
   expect (cloth.position(0, 40) - cloth.position(0, 0)).length() < 2.3
   expect (cloth.position(20, 0) - cloth.position(0, 0)).length() < 1.15
@@ -87,7 +87,7 @@ fn in_still_air(sheets: List<SheetPlan>, line_height_cm: Centimeters = 210) -> G
 fn mean_loads(edit garden: Garden, steps: Int) -> List<F64> {
   var loads = List.filled(garden.sheets[0].fastenings.size, 0.0)
   for _ in 0..steps {
-    garden.advance_to(garden.steps_taken + 1)
+    garden.advance_to_step(garden.steps_taken + 1)
     for at, fastening in garden.sheets[0].fastenings { loads[at] += fastening.load / F64(steps) }
   }
 
@@ -119,7 +119,7 @@ test "in still air, the pegs of a full-size sheet carry its weight" {
   )
 
   var garden = in_still_air([sheet])
-  garden.advance_to(600)
+  garden.advance_to_step(600)
   expect 0.99 < mean_loads(edit garden, 600).sum() / weight(sheet) < 1.02
 }
 
@@ -144,7 +144,7 @@ test "each peg carries the cloth that's nearest to it, before and after others l
   }
 
   var garden = in_still_air([sheet])
-  garden.advance_to(600)
+  garden.advance_to_step(600)
   loads = mean_loads(edit garden, 600)
   expect 0.99 < loads.sum() / weight(sheet) < 1.03
   for at, load in loads {
@@ -158,7 +158,7 @@ test "a weak corner peg unzips a row of pegs that would have held, one after ano
   var flawed = copy sheet
   flawed.pegs[0] = :rated(1e-6)
   var garden = in_still_air([sheet, flawed], line_height_cm: 400)
-  garden.advance_to(1800)
+  garden.advance_to_step(1800)
   expect garden.sheets.map(hung => hung.pegs_left()) == [7, 0]
   steps = garden.sheets[1].fastenings.map(fastening => fastening.peg.steps_held)
   expect every at in 1..7 { steps[at - 1] < steps[at] }
@@ -215,7 +215,7 @@ test "in still air, two pegs hold a sheet that either could bear alone" {
     [SheetPlan { ..sheet, pegs: rated([weight(sheet), weight(sheet)]) }],
     line_height_cm,
   )
-  garden.advance_to(600)
+  garden.advance_to_step(600)
   expect garden.sheets[0].pegs_left() == 2
 }
 
@@ -240,7 +240,7 @@ test "a sheet in a steady breeze billows from frame 0, and stays on pegs that ca
   sheet = SheetPlan { width_cm: 150, height_cm: 120, pegs: rated([5.0, 5.0, 5.0]) }
   var garden = Garden(Scene { seconds: 3.0, wind, sheets: [sheet] })
   opening = garden.sheets[0].cloth
-  garden.advance_to(1800)
+  garden.advance_to_step(1800)
   expect garden.sheets[0].pegs_left() == 3
   expect garden.sheets[0].fastenings.all(fastening => fastening.peg.peak_load < 4.0)
   for column in 0..=opening.cut.columns {
@@ -268,8 +268,8 @@ test "a shot in a steady breeze opens as if that wind had built up gently before
   var shot = Garden(Scene { seconds: 0.5, line_height_cm, wind: steady, sheets })
   var gentle = Garden(Scene { seconds: 4.5, line_height_cm, wind: building, sheets })
   for step in [0, 300] {
-    shot.advance_to(step)
-    gentle.advance_to(2400 + step)
+    shot.advance_to_step(step)
+    gentle.advance_to_step(2400 + step)
     for at, hung in shot.sheets {
       expect hung.cloth.nodes == gentle.sheets[at].cloth.nodes
       for peg_at, fastening in hung.fastenings {
@@ -315,7 +315,7 @@ test "the sample's checked sheet holds until the second gust, which lifts it cle
 
 fn after_run(scene: Scene) -> Garden {
   var garden = Garden(scene)
-  garden.advance_to(scene.last_step())
+  garden.advance_to_step(scene.last_step())
   garden
 }
 
@@ -397,7 +397,7 @@ test "a sheet streams on downwind as its pegs let go one by one" {
   var garden = Garden(Scene { ..streaming(`500, {"cue": 2.6}, {"cue": 2.3}, {"cue": 2}`), seed: 2 })
   var tail = 0.0
   for frame in 0..=96 {
-    garden.advance_to(25 * frame)
+    garden.advance_to_step(25 * frame)
     next = try garden.sheets[0].cloth.nodes.map(node => node.position.x).max()
     expect next > tail - 0.4  // Even if no peg lets go late, it flaps back by about 25 cm.
     tail = next

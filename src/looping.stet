@@ -15,10 +15,10 @@ pub fn Refusal.message(self) -> LogLine {
   }
 }
 
-pub fn check_length(plan: Scene) {
-  claim fails == (plan.last_frame() == 0)
+pub fn check_length(scene: Scene) {
+  claim fails == (scene.last_frame() == 0)
 
-  if plan.last_frame() == 0 { fail Refusal.one_frame }
+  if scene.last_frame() == 0 { fail Refusal.one_frame }
 }
 
 pub spec fn are_pegged(sheets: [Sheet]) -> Bool {
@@ -29,21 +29,21 @@ pub spec fn are_pegged(sheets: [Sheet]) -> Bool {
 
 // Runs the shot to its end, and fails as soon as a peg lets go, since on the way back it would take
 // hold again.
-pub fn run_pegged(plan: Scene, edit garden: Garden) {
+pub fn run_pegged(scene: Scene, edit garden: Garden) {
   proved require garden.steps_taken == 0 and are_pegged(garden.sheets)
 
   claim identical(garden, steps_later(old garden, garden.steps_taken))
   claim succeeds == are_pegged(garden.sheets)
-  claim garden.steps_taken <= plan.last_step()
-  claim if succeeds { garden.steps_taken == plan.last_step() }
+  claim garden.steps_taken <= scene.last_step()
+  claim if succeeds { garden.steps_taken == scene.last_step() }
 
-  while garden.steps_taken < plan.last_step() {
+  while garden.steps_taken < scene.last_step() {
     invariant identical(garden, steps_later(old garden, garden.steps_taken))
 
-    garden.advance_to(garden.steps_taken + 1)
+    garden.advance_to_step(garden.steps_taken + 1)
     for sheet_at, sheet in garden.sheets {
       if sheet.fastenings.find_where(fastening => not fastening.peg.is_holding()) is some(peg_at) {
-        frame = frame_of_step(garden.steps_taken, plan.frames_per_second)
+        frame = frame_of_step(garden.steps_taken, scene.frames_per_second)
         fail Refusal.peg_lets_go(sheet_at + 1, peg_at + 1, frame)
       }
     }

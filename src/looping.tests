@@ -26,15 +26,15 @@ test "a loop needs two frames, once the running time is rounded" {
 
 test "the run stops at the first peg to let go, even at the shot's first or last step" {
   (step, frame) = each((1, 1), (25, 1), (26, 2), (150, 6))
-  plan = weakly_pegged(0.25, step)
-  var garden = Garden(plan)
-  expect run_pegged(plan, edit garden) fails Refusal.peg_lets_go(2, 3, frame)
+  scene = weakly_pegged(0.25, step)
+  var garden = Garden(scene)
+  expect run_pegged(scene, edit garden) fails Refusal.peg_lets_go(2, 3, frame)
   expect garden.steps_taken == step
 }
 
 test "a peg that would let go just after the shot doesn't stop it" {
-  plan = weakly_pegged(0.25, 151)
-  var garden = Garden(plan)
-  run_pegged(plan, edit garden)
+  scene = weakly_pegged(0.25, 151)
+  var garden = Garden(scene)
+  run_pegged(scene, edit garden)
   expect garden.steps_taken == 150
 }

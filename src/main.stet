@@ -6,7 +6,7 @@ import ./looping { are_pegged }
 import ./picture { Stage }
 import ./scene { Scene }
 import ./sheet { Sheet }
-import ./shot { Shot }
+import ./output as shot { OutputFolder }
 import ./takes { Take, TakeCount, is_better }
 import ./timeline
 import ./timing { step_of_frame }
@@ -25,8 +25,8 @@ Options is cli.Cli {
 }
 
 // Every garden is made from the scene that was read, with at most its seed changed.
-claim before Garden.new(plan) {
-  last read_scene returned written and identical(plan, Scene { ..written, seed: plan.seed })
+claim before Garden.new(scene) {
+  last read_scene returned written and identical(scene, Scene { ..written, seed: scene.seed })
 }
 
 fn read_scene(options: Options) -> Scene {
@@ -40,22 +40,22 @@ fn read_scene(options: Options) -> Scene {
 }
 
 // Prints a line for each take, and returns the best one's seed.
-fn pick_take(plan: Scene, count: TakeCount) -> Int {
+fn pick_take(scene: Scene, count: TakeCount) -> Int {
   // Each seed is tried, and none of them gives a better take than the one that's picked.
-  claim if succeeds { plan.seed <= result < plan.seed + count }
+  claim if succeeds { scene.seed <= result < scene.seed + count }
   claim if succeeds {
     every at in 0..count {
-      not is_better(takes.rehearse(plan, plan.seed + at), takes.rehearse(plan, result))
+      not is_better(takes.rehearse(scene, scene.seed + at), takes.rehearse(scene, result))
     }
   }
 
   var tried = List<Take>()
   for at in 0..count {
     invariant every done, each in tried {
-      each == takes.rehearse(plan, plan.seed + done) and each.seed == plan.seed + done
+      each == takes.rehearse(scene, scene.seed + done) and each.seed == scene.seed + done
     }
 
-    tried.push(takes.rehearse(plan, plan.seed + at))
+    tried.push(takes.rehearse(scene, scene.seed + at))
     io.write_stdout(tried[at].line())
   }
 
@@ -64,97 +64,105 @@ fn pick_take(plan: Scene, count: TakeCount) -> Int {
   seed
 }
 
-fn film(plan: Scene, edit garden: Garden, output: Shot, is_loop: Bool) {
-  proved require identical(garden.scene, plan) and garden.steps_taken == 0
+fn film(scene: Scene, edit garden: Garden, folder: OutputFolder, is_loop: Bool) {
+  proved require identical(garden.scene, scene) and garden.steps_taken == 0
 
   // No peg lets go in a loop, so none is seen to take hold again.
-  proved require if is_loop { plan.last_frame() >= 1 }
-  proved require if is_loop { are_pegged(steps_later(garden, plan.last_step()).sheets) }
+  proved require if is_loop { scene.last_frame() >= 1 }
+  proved require if is_loop { are_pegged(steps_later(garden, scene.last_step()).sheets) }
 
-  claim identical(garden.scene, plan)
-  claim if succeeds { garden.steps_taken == plan.last_step() }
+  claim identical(garden.scene, scene)
+  claim if succeeds { garden.steps_taken == scene.last_step() }
   claim identical(garden, steps_later(old garden, garden.steps_taken))
 
   // No file is reached by its path, which could be made to lead to another folder partway through.
   claim never uses files except [io.Folder.save, io.Folder.copy_file]
 
   claim before Stage.new(staged, line) {
-    identical(staged, plan) and identical(line, old garden.line)
+    identical(staged, scene) and identical(line, old garden.line)
   }
 
   // Frames are saved in order, and each is drawn at its own step.
-  claim before Shot.save_frame(_, number, _, svg) {
-    number == Shot.save_frame.calls.size
+  claim before OutputFolder.save_frame(_, number, _, svg) {
+    number == OutputFolder.save_frame.calls.size
       and last Stage.frame(_, drawn) returned picture
       and picture == svg
-      and identical(drawn.scene, plan)
-      and drawn.steps_taken == step_of_frame(number, plan.frames_per_second)
+      and identical(drawn.scene, scene)
+      and drawn.steps_taken == step_of_frame(number, scene.frames_per_second)
   }
 
   // Only a loop has a way back. It follows the shot's last frame, and counts down from the one
   // before that.
-  claim before Shot.copy_frame(_, from, to, _) {
+  claim before OutputFolder.copy_frame(_, from, to, _) {
     is_loop
-      and Shot.save_frame.calls.size == plan.last_frame() + 1
-      and from == plan.last_frame() - 1 - Shot.copy_frame.calls.size
-      and to == plan.last_frame() + 1 + Shot.copy_frame.calls.size
-      and from == looping.twin(to, plan.last_frame())
+      and OutputFolder.save_frame.calls.size == scene.last_frame() + 1
+      and from == scene.last_frame() - 1 - OutputFolder.copy_frame.calls.size
+      and to == scene.last_frame() + 1 + OutputFolder.copy_frame.calls.size
+      and from == looping.twin(to, scene.last_frame())
   }
 
   // Every frame's name is as long as the last one's.
-  spec last_named = if is_loop { 2 * plan.last_frame() - 1 } else { plan.last_frame() }
-  claim before Shot.save_frame(_, _, last, _) { last == last_named }
-  claim before Shot.copy_frame(_, _, _, last) { last == last_named }
+  spec last_named = if is_loop { 2 * scene.last_frame() - 1 } else { scene.last_frame() }
+  claim before OutputFolder.save_frame(_, _, last, _) { last == last_named }
+  claim before OutputFolder.copy_frame(_, _, _, last) { last == last_named }
 
   // The timeline is saved only once every frame has been.
-  claim before Shot.save_timeline(_, _) {
-    Shot.save_frame.calls.size == plan.last_frame() + 1
-      and Shot.save_frame never failed
-      and Shot.copy_frame.calls.size == last_named - plan.last_frame()
-      and Shot.copy_frame never failed
+  claim before OutputFolder.save_timeline(_, _) {
+    OutputFolder.save_frame.calls.size == scene.last_frame() + 1
+      and OutputFolder.save_frame never failed
+      and OutputFolder.copy_frame.calls.size == last_named - scene.last_frame()
+      and OutputFolder.copy_frame never failed
   }
 
   // A run that succeeds has saved its timeline, just as it was written out.
-  claim before Shot.save_timeline(_, text) { last timeline.csv returned rows and rows == text }
-  claim if succeeds { Shot.save_timeline returned _ }
+  claim before OutputFolder.save_timeline(_, text) {
+    last timeline.csv returned rows and rows == text
+  }
 
-  last_saved = if is_loop { looping.frame_count(plan.last_frame()) - 1 } else { plan.last_frame() }
-  stage = Stage(plan, garden.line)
-  for frame in 0..=plan.last_frame() {
-    invariant garden.steps_taken <= step_of_frame(frame, plan.frames_per_second)
+  claim if succeeds { OutputFolder.save_timeline returned _ }
+
+  last_saved = if is_loop {
+    looping.frame_count(scene.last_frame()) - 1
+  } else {
+    scene.last_frame()
+  }
+
+  stage = Stage(scene, garden.line)
+  for frame in 0..=scene.last_frame() {
+    invariant garden.steps_taken <= step_of_frame(frame, scene.frames_per_second)
     invariant identical(garden, steps_later(old garden, garden.steps_taken))
 
-    spec steps = step_of_frame(frame, plan.frames_per_second) - garden.steps_taken
+    spec steps = step_of_frame(frame, scene.frames_per_second) - garden.steps_taken
     proof steps_add_up(old garden, garden.steps_taken, steps)
-    garden.advance_to(step_of_frame(frame, plan.frames_per_second))
-    output.save_frame(frame, last_saved, stage.frame(garden))
+    garden.advance_to_step(step_of_frame(frame, scene.frames_per_second))
+    folder.save_frame(frame, last_saved, stage.frame(garden))
   }
 
   // A loop's way back is copied from the folder, so no frame is kept in memory or drawn twice.
-  for frame in plan.last_frame() + 1..=last_saved {
-    output.copy_frame(looping.twin(frame, plan.last_frame()), frame, last_saved)
+  for frame in scene.last_frame() + 1..=last_saved {
+    folder.copy_frame(looping.twin(frame, scene.last_frame()), frame, last_saved)
   }
 
-  output.save_timeline(timeline.csv(garden.sheets, plan.frames_per_second))
+  folder.save_timeline(timeline.csv(garden.sheets, scene.frames_per_second))
 }
 
-spec fn are_at_step(sheets: [Sheet], plan: Scene, step: Int) -> Bool {
-  sheets.size == plan.sheets.size and every sheet in sheets { is_at_step(sheet, step) }
+spec fn are_at_step(sheets: [Sheet], scene: Scene, step: Int) -> Bool {
+  sheets.size == scene.sheets.size and every sheet in sheets { is_at_step(sheet, step) }
 }
 
-fn animate(plan: Scene, options: Options) {
-  proved require if options.is_loop { plan.last_frame() >= 1 }
+fn animate(scene: Scene, options: Options) {
+  proved require if options.is_loop { scene.last_frame() >= 1 }
 
   // A run has one garden.
-  claim before Garden.new(made) { Garden.new.calls.size == 0 and identical(made, plan) }
+  claim before Garden.new(made) { Garden.new.calls.size == 0 and identical(made, scene) }
 
   // The timeline and the summary are of every sheet, at the end of the run.
   claim before timeline.csv(sheets, rate) {
-    are_at_step(sheets, plan, plan.last_step()) and rate == plan.frames_per_second
+    are_at_step(sheets, scene, scene.last_step()) and rate == scene.frames_per_second
   }
 
   claim before timeline.summary(sheets, rate) {
-    are_at_step(sheets, plan, plan.last_step()) and rate == plan.frames_per_second
+    are_at_step(sheets, scene, scene.last_step()) and rate == scene.frames_per_second
   }
 
   claim if succeeds and options.out is not none { film returned _ }
@@ -170,23 +178,23 @@ fn animate(plan: Scene, options: Options) {
     if options.is_loop { are_pegged(sheets) }
   }
 
-  var garden = Garden(plan)
+  var garden = Garden(scene)
   if options.out is some(folder) {
     // Only running the shot shows whether it can be looped, and the folder is left alone till then.
     if options.is_loop {
       var trial = copy garden
-      looping.run_pegged(plan, edit trial)
+      looping.run_pegged(scene, edit trial)
     }
 
-    film(plan, edit garden, shot.prepare(folder.path(), options.scene.path()), options.is_loop)
+    film(scene, edit garden, shot.prepare(folder.path(), options.scene.path()), options.is_loop)
   } else if options.is_loop {
-    looping.run_pegged(plan, edit garden)
+    looping.run_pegged(scene, edit garden)
   } else {
-    garden.advance_to(plan.last_step())
+    garden.advance_to_step(scene.last_step())
   }
 
-  io.write_stdout(timeline.summary(garden.sheets, plan.frames_per_second))
-  if options.is_loop { io.write_stdout(looping.summary(plan.last_frame())) }
+  io.write_stdout(timeline.summary(garden.sheets, scene.frames_per_second))
+  if options.is_loop { io.write_stdout(looping.summary(scene.last_frame())) }
 }
 
 fn report(exit_code: u8, message: Str) -> u8 {
@@ -211,18 +219,18 @@ fn main() -> u8 {
   }
 
   options = cli.read<Options>("laundry") catch e { return cli.report(e) }
-  var plan = read_scene(options) catch e { return report(2, "{e}") }
+  var scene = read_scene(options) catch e { return report(2, "{e}") }
   if options.is_loop {
-    looping.check_length(plan) catch e { return report_bad_option(e.message()) }
+    looping.check_length(scene) catch e { return report_bad_option(e.message()) }
   }
 
   if options.takes is some(count) {
-    if takes.refusal(plan, count) is some(refusal) { return report_bad_option(refusal.message) }
+    if takes.refusal(scene, count) is some(refusal) { return report_bad_option(refusal.message) }
 
-    plan.seed = pick_take(plan, count) catch e { return report(1, "{e}") }
+    scene.seed = pick_take(scene, count) catch e { return report(1, "{e}") }
   }
 
-  animate(plan, options) catch e {
+  animate(scene, options) catch e {
     if e is looping.Refusal(refusal) { return report_bad_option(refusal.message()) }
     return report(1, "{e}")
   }

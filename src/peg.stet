@@ -17,9 +17,10 @@ pub type Peg {
   pub readonly steps_held: Size = 0,
   pub readonly peak_load: F64 = 0.0,
   // How many of the latest steps were overloaded.
-  streak: Int = 0,
-  // Those steps' loads, which are only kept until the cue.
-  early_streak: Streak = Streak(),
+  streak_steps: Int = 0,
+  // The same steps with their loads. Before its cue the peg can grow stronger, and then it takes
+  // the loads to count the streak again. Otherwise the count is enough, and is cheaper to keep.
+  streak_before_cue: Streak = Streak(),
   // The load at each step for which it held, including the one at which it let go.
   pub readonly loads: ProofOnly<List<F64>> = proof_only([]),
   // A cued peg's strength, and the step at which the last thousandth of it was needed.
@@ -27,9 +28,9 @@ pub type Peg {
   needed_at: ProofOnly<Size> = proof_only(0),
 }
   claim @steps_held == @loads.size
-  claim 0 <= @streak <= @overload_steps and @streak <= @loads.size
-  claim every at in @loads.size - @streak..@loads.size { @loads[at] > @strength }
-  claim @streak == @loads.size or not @loads[@loads.size - @streak - 1] > @strength
+  claim 0 <= @streak_steps <= @overload_steps and @streak_steps <= @loads.size
+  claim every at in @loads.size - @streak_steps..@loads.size { @loads[at] > @strength }
+  claim @streak_steps == @loads.size or not @loads[@loads.size - @streak_steps - 1] > @strength
 
   // It never held on past the step at which it should have let go.
   claim every end in 0..@loads.size {
@@ -41,7 +42,7 @@ pub type Peg {
   claim @peak_load == 0.0 or any load in @loads { load == @peak_load }
 
   // A cued peg never lets go before its cue, and a thousandth weaker, it would have.
-  claim if @cue is some(cue) { @streak < @overload_steps or @steps_held >= cue }
+  claim if @cue is some(cue) { @streak_steps < @overload_steps or @steps_held >= cue }
   claim if @cue is some(cue) {
     @thousandths >= 1
       and identical(@strength, F64(@thousandths) / 1000.0)
@@ -53,7 +54,7 @@ pub type Peg {
   }
 
   claim if @cue is some(cue) and @steps_held + 1 < cue {
-    identical(@early_streak.loads, @loads) and @early_streak.steps() == @streak
+    identical(@streak_before_cue.loads, @loads) and @streak_before_cue.steps() == @streak_steps
   }
 
 // True if each of the last `steps` loads was more than `strength`.
@@ -97,7 +98,7 @@ pub fn Peg.is_holding(self) -> Bool {
   claim result == not ends_overloaded(@loads, @strength, @overload_steps)
   claim result or @steps_held >= @overload_steps
 
-  @streak < @overload_steps
+  @streak_steps < @overload_steps
 }
 
 // How many steps after its cue it let go. It's none if it has no cue, or still holds.
@@ -125,21 +126,21 @@ pub fn Peg.bear(edit self, load: F64) {
 
   if not @is_holding() { return }
   if @awaits_cue() {
-    @early_streak.add(load)
-    @early_streak.keep_over(@strength)
-    if @early_streak.steps() == @overload_steps {
-      thousandths = thousandths_to_bear(@early_streak.least_load())
+    @streak_before_cue.add(load)
+    @streak_before_cue.keep_over(@strength)
+    if @streak_before_cue.steps() == @overload_steps {
+      thousandths = thousandths_to_bear(@streak_before_cue.least_load())
       prove thousandths >= 1
       prove ends_overloaded(@loads + [load], F64(thousandths - 1) / 1000.0, @overload_steps)
       @strength = from_thousandths(thousandths)
       @thousandths = proof_only(thousandths)
       @needed_at = proof_only(@steps_held + 1)
-      @early_streak.keep_over(@strength)
+      @streak_before_cue.keep_over(@strength)
     }
 
-    @streak = @early_streak.steps()
+    @streak_steps = @streak_before_cue.steps()
   } else {
-    @streak = if load > @strength { @streak + 1 } else { 0 }
+    @streak_steps = if load > @strength { @streak_steps + 1 } else { 0 }
   }
 
   @steps_held += 1

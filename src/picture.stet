@@ -23,28 +23,33 @@ const peg_color = colors.rgb(206, 146, 72)
 pub type Stage { camera: Camera, scenery: Scenery, patterns: List<List<Patch>> }
 
 // How far each peg is from the sheet's left edge, to the nearest centimeter.
-fn peg_places(plan: SheetPlan) -> List<Int> {
-  gaps = peg_gaps(plan.pegs.size)
-  List.filled_by(plan.pegs.size, at => (at * plan.width_cm + gaps / 2) / gaps)
+fn peg_places(sheet_plan: SheetPlan) -> List<Int> {
+  gaps = peg_gaps(sheet_plan.pegs.size)
+  List.filled_by(sheet_plan.pegs.size, at => (at * sheet_plan.width_cm + gaps / 2) / gaps)
 }
 
 pub fn Stage.new(scene: Scene, line: Line) -> Stage {
   claim result.patterns.size == scene.sheets.size
-  claim every at, plan in scene.sheets {
-    is_woven(result.patterns[at], plan.stripes, plan.weave, plan.width_cm, plan.height_cm)
-      and has_no_holes(result.patterns[at], plan.width_cm, plan.height_cm)
+  claim every at, sheet_plan in scene.sheets {
+    is_woven(
+      result.patterns[at],
+      sheet_plan.stripes,
+      sheet_plan.weave,
+      sheet_plan.width_cm,
+      sheet_plan.height_cm,
+    ) and has_no_holes(result.patterns[at], sheet_plan.width_cm, sheet_plan.height_cm)
   }
 
   Stage {
     camera: Camera(scene.camera, line),
     scenery: Scenery(line),
     patterns: scene.sheets.map(
-      plan => pattern.patches(
-        plan.stripes,
-        plan.weave,
-        plan.width_cm,
-        plan.height_cm,
-        peg_places(plan),
+      sheet_plan => pattern.patches(
+        sheet_plan.stripes,
+        sheet_plan.weave,
+        sheet_plan.width_cm,
+        sheet_plan.height_cm,
+        peg_places(sheet_plan),
       )
     ),
   }

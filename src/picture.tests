@@ -20,7 +20,7 @@ const sample = Scene { seconds: 1.0, wind: Forecast { breeze: 6.0 }, sheets: [st
 
 fn frame_at(step: Int) -> Text {
   var garden = Garden(sample)
-  garden.advance_to(step)
+  garden.advance_to_step(step)
   Stage(sample, garden.line).frame(garden)
 }
 
@@ -81,7 +81,7 @@ data Still { garden: Garden, camera: Camera, shapes: List<Drawn> }
 
 fn Still.new(scene: Scene, step: Int) -> Still {
   var garden = Garden(scene)
-  garden.advance_to(step)
+  garden.advance_to_step(step)
   svg = Stage(scene, garden.line).frame(garden)
   shapes = svg.lines().filter_map(row => read_shape(row))
   Still { camera: Camera(scene.camera, garden.line), garden, shapes }
@@ -102,9 +102,9 @@ fn Still.colors_at(self, points: [Vector]) -> List<colors.Color> {
 }
 
 // Where a point of the flat cloth is now: the mean of the nodes, each weighted by its nearness.
-fn locate(cloth: Cloth, plan: SheetPlan, x_cm: Int, y_cm: Int) -> Vector {
-  across = F64(x_cm * cloth.cut.columns) / F64(plan.width_cm)
-  down = F64(y_cm * cloth.cut.rows) / F64(plan.height_cm)
+fn locate(cloth: Cloth, sheet_plan: SheetPlan, x_cm: Int, y_cm: Int) -> Vector {
+  across = F64(x_cm * cloth.cut.columns) / F64(sheet_plan.width_cm)
+  down = F64(y_cm * cloth.cut.rows) / F64(sheet_plan.height_cm)
   var sum = vector(0.0, 0.0, 0.0)
   for at, node in cloth.nodes {
     (column, row) = (F64(at % (cloth.cut.columns + 1)), F64(at / (cloth.cut.columns + 1)))
@@ -115,10 +115,10 @@ fn locate(cloth: Cloth, plan: SheetPlan, x_cm: Int, y_cm: Int) -> Vector {
   sum
 }
 
-fn hue_at(plan: SheetPlan, x_cm: Int, y_cm: Int) -> Hue {
-  repeat = plan.stripes.flat_map(stripe => List.filled(stripe.width_cm, hue_of(stripe.color)))
+fn hue_at(sheet_plan: SheetPlan, x_cm: Int, y_cm: Int) -> Hue {
+  repeat = sheet_plan.stripes.flat_map(stripe => List.filled(stripe.width_cm, hue_of(stripe.color)))
   (across, down) = (repeat[x_cm % repeat.size], repeat[y_cm % repeat.size])
-  match plan.weave {
+  match sheet_plan.weave {
     :vertical => across
     :horizontal => down
     :check => (across.0 or down.0, across.1 or down.1, across.2 or down.2)
@@ -165,14 +165,14 @@ test "each sheet's own stripes are drawn on their own bit of cloth, wherever it 
   scene = wash_day()
   still = Still(scene, each(0, 150, 400))
   var count = 0
-  for at, plan in scene.sheets {
+  for at, sheet_plan in scene.sheets {
     cloth = still.garden.sheets[at].cloth
     for Patch { left, right, top, bottom, .. } in pattern.patches(
-      plan.stripes, plan.weave, plan.width_cm, plan.height_cm,
+      sheet_plan.stripes, sheet_plan.weave, sheet_plan.width_cm, sheet_plan.height_cm,
     ) {
       corners = [(left, top), (right, top), (right, bottom), (left, bottom)]
-      found = still.colors_at(corners.map(((x, y)) => locate(cloth, plan, x, y)))
-      expect found.any(color => hue_of(color) == hue_at(plan, left, top))
+      found = still.colors_at(corners.map(((x, y)) => locate(cloth, sheet_plan, x, y)))
+      expect found.any(color => hue_of(color) == hue_at(sheet_plan, left, top))
       count += 1
     }
   }
@@ -270,12 +270,12 @@ test "cloth is drawn under every peg that holds, whatever its width and stripes"
   weave: Weave,
   peg_count: PegCount,
 ) {
-  plan = SheetPlan {
+  sheet_plan = SheetPlan {
     ..woven(width_cm, 10, weave, [("red", stripe_cm), ("blue", 3)]),
     pegs: List.filled(min(peg_count, 1 + width_cm / 5), :rated(unbreakable)),
   }
 
-  still = Still(Scene { seconds: 1.0, sheets: [plan] }, 30)
+  still = Still(Scene { seconds: 1.0, sheets: [sheet_plan] }, 30)
   for fastening in still.garden.sheets[0].fastenings {
     expect still.has_cloth_at(still.garden.line.point_at(fastening.x))
   }

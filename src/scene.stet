@@ -53,9 +53,9 @@ pub Scene is Json
 
 pub fn parse(source: [u8]) -> Scene {
   scene = json.decode_strict<Scene>(source)
-  for sheet_at, sheet in scene.sheets {
-    for peg_at, plan in sheet.pegs {
-      if plan is :cued(peg) and nearest_step(peg.cue) > F64(scene.last_step()) {
+  for sheet_at, sheet_plan in scene.sheets {
+    for peg_at, peg_plan in sheet_plan.pegs {
+      if peg_plan is :cued(cued) and nearest_step(cued.cue) > F64(scene.last_step()) {
         fail error.other("\"sheets[{sheet_at}].pegs[{peg_at}].cue\": is after the shot's last step")
       }
     }

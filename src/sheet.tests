@@ -24,7 +24,7 @@ fn hang(strengths: [Strength], cut: Cut = towel) -> Sheet {
 fn blow(edit sheet: Sheet, forecast: Forecast, seconds: Int) -> List<F64> {
   var wind = Wind(forecast, 1), loads = List.filled(sheet.fastenings.size, 0.0)
   for step in 0..seconds * steps_per_second {
-    wind.advance_to(F64(step) / F64(steps_per_second))
+    wind.advance_to_time(F64(step) / F64(steps_per_second))
     sheet.step(wind)
     expect sheet.cloth.nodes.all(node => node.position.is_finite() and node.position.y >= 0.0)
     for at, fastening in sheet.fastenings {

@@ -11,9 +11,9 @@ pub table Refusal | message: LogLine {
   out_of_seeds    | "--takes would run past the largest seed"
 }
 
-pub fn refusal(plan: Scene, count: TakeCount) -> Refusal? {
-  if not plan.sheets.any(sheet => sheet.pegs.any(peg => peg is :cued(_))) { return :no_cue }
-  if plan.seed.checked_add(count - 1) is none { return :out_of_seeds }
+pub fn refusal(scene: Scene, count: TakeCount) -> Refusal? {
+  if not scene.sheets.any(sheet => sheet.pegs.any(peg => peg is :cued(_))) { return :no_cue }
+  if scene.seed.checked_add(count - 1) is none { return :out_of_seeds }
   none
 }
 
@@ -42,12 +42,12 @@ fn judge(seed: Int, pegs: [Peg]) -> Take {
   }
 }
 
-pub fn rehearse(plan: Scene, seed: Int) -> Take {
+pub fn rehearse(scene: Scene, seed: Int) -> Take {
   claim result.seed == seed
-  claim before Garden.new(made) { identical(made, Scene { ..plan, seed }) }
+  claim before Garden.new(made) { identical(made, Scene { ..scene, seed }) }
 
-  var garden = Garden(Scene { ..plan, seed })
-  garden.advance_to(plan.last_step())
+  var garden = Garden(Scene { ..scene, seed })
+  garden.advance_to_step(scene.last_step())
   pegs = garden.sheets.flat_map(sheet => sheet.fastenings.map(fastening => fastening.peg))
   judge(seed, pegs)
 }

@@ -24,7 +24,7 @@ test "the timeline lists each peg at the step when it was seen to let go" (
     Garden(Scene { seconds: 1.0, overload_steps: 5, sheets: [on_grips(left), on_grips(right)] })
   var expected = List<Text>(), open = Set<(Int, Int)>()
   for step in 1..=100 {
-    garden.advance_to(step)
+    garden.advance_to_step(step)
     for sheet_at, sheet in garden.sheets {
       for peg_at, fastening in sheet.fastenings {
         if fastening.peg.is_holding() or open.has((sheet_at, peg_at)) { continue }
@@ -43,7 +43,7 @@ test "the timeline lists each peg at the step when it was seen to let go" (
 test "a sheet that has one peg left has stayed on the line" {
   var garden =
     Garden(Scene { seconds: 1.0, overload_steps: 5, sheets: [on_grips([:flimsy, :strong])] })
-  garden.advance_to(30)
+  garden.advance_to_step(30)
   text = summary(garden.sheets, 600)
   rows = text.lines()
   expect rows[0] == "sheet 1 stayed on the line"
@@ -63,7 +63,7 @@ test "in a gale, each row agrees with a count of the loads that its peg was seen
 
   var seen = List.filled(5, List<F64>()), open = Set<Int>(), expected = List<Text>()
   for step in 1..=600 {
-    garden.advance_to(step)
+    garden.advance_to_step(step)
     for at, fastening in garden.sheets[0].fastenings {
       if open.has(at) { continue }
       seen[at].push(fastening.load)
@@ -82,7 +82,7 @@ test "in a gale, each row agrees with a count of the loads that its peg was seen
 test "the load of a light handkerchief isn't reported as nothing" {
   light = SheetPlan { width_cm: 10, height_cm: 10, weight_gsm: 20.0, pegs: rated([0.0005, 0.0005]) }
   var garden = Garden(Scene { seconds: 1.0, wind: Forecast { breeze: 0.0 }, sheets: [light] })
-  garden.advance_to(30)
+  garden.advance_to_step(30)
   text = csv(garden.sheets, 24)
   expect text.lines()[1].split(',').get(6)?.to_float() is some(peak) and peak > 0.0005
 }
@@ -93,7 +93,7 @@ test "every peak load that's reported is right to half a percent" (
 ) {
   sheet = SheetPlan { width_cm: 10, height_cm: 20, weight_gsm, pegs: rated([1e-9, 1e-9, 1e-9]) }
   var garden = Garden(Scene { seconds: 1.0, wind: Forecast { breeze }, sheets: [sheet] })
-  garden.advance_to(30)
+  garden.advance_to_step(30)
   (saved, printed) = (csv(garden.sheets, 24), summary(garden.sheets, 24))
   for at, fastening in garden.sheets[0].fastenings {
     in_timeline = try saved.lines()[at + 1].split(',').get(6)

@@ -106,10 +106,10 @@ pub fn Wind.new(forecast: Forecast, seed: Int) -> Wind {
   Wind { forecast: ordered, eddies, mean: ordered.mean_at(0.0) }
 }
 
-pub fn Wind.advance_to(edit self, time: F64) {
-  @drift += @mean.scale(time - @time)
-  @time = time
-  @mean = @forecast.mean_at(time)
+pub fn Wind.advance_to_time(edit self, seconds: F64) {
+  @drift += @mean.scale(seconds - @time)
+  @time = seconds
+  @mean = @forecast.mean_at(seconds)
 }
 
 // The wind `elapsed` seconds into a lead-in that lasts for `seconds`. The breeze builds for the

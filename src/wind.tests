@@ -36,7 +36,7 @@ test "a seed repeats its eddies, and the next seed has others" (seed: i32) {
 test "turbulence is the eddies' typical share of the wind's speed" {
   var wind = Wind(Forecast { breeze: 10.0, turbulence: 0.3 }, 1), squares = 0.0
   for tick in 0..2000 {
-    wind.advance_to(F64(tick) / 20.0)
+    wind.advance_to_time(F64(tick) / 20.0)
     squares += (wind.at(vector(0.0, 100.0, 0.0)) - wind.mean).length_squared()
   }
 
@@ -51,7 +51,7 @@ test "the wind carries its eddies along with it" {
   var wind = Wind(Forecast { breeze: 3.0, heading: 0.0 }, 1)
   for edit eddy in wind.eddies { eddy.churn = 0.0 }
   air = wind.at(vector(1.0, 2.0, 0.0))
-  for time in [0.5, 1.0, 2.0] { wind.advance_to(time) }
+  for time in [0.5, 1.0, 2.0] { wind.advance_to_time(time) }
   expect is_near(wind.at(vector(7.0, 2.0, 0.0)), air)
 }
 
@@ -114,8 +114,8 @@ test "the wind is the same to the last bit, in whatever order its gusts are list
   var shuffled = Wind(Forecast { gusts }, seed)
   point = vector(1.0, 2.0, 0.5)
   for step in 0..100 {
-    listed.advance_to(F64(step) / 50.0)
-    shuffled.advance_to(F64(step) / 50.0)
+    listed.advance_to_time(F64(step) / 50.0)
+    shuffled.advance_to_time(F64(step) / 50.0)
     expect shuffled.at(point) == listed.at(point)
   }
 }

@@ -20,11 +20,11 @@ fn leads_to(path: Path, folder: io.Folder) -> Bool {
 
 // A folder that's ready for a run. It's held open, so the run stays in it wherever its path comes
 // to lead. Any other run waits until this is dropped.
-pub type Shot { folder: io.Folder, lock: io.Lock }
+pub type OutputFolder { folder: io.Folder, lock: io.Lock }
 
 // Removes an earlier run, whose last frames would otherwise be taken for the end of this one. The
 // timeline is removed first and saved last, so a folder that has one holds a whole run.
-pub fn prepare(path: Path, scene_file: Path) -> Shot {
+pub fn prepare(path: Path, scene_file: Path) -> OutputFolder {
   folder = io.Folder.open_or_create(path)
   lock = folder.lock()
   var names = folder.list_names().filter(name => is_frame_name(name))
@@ -35,21 +35,21 @@ pub fn prepare(path: Path, scene_file: Path) -> Shot {
     }
   }
 
-  // A shot that was moved aside while this run waited its turn isn't this run's to replace.
+  // A folder that was moved aside while this run waited its turn isn't this run's to replace.
   if not leads_to(path, folder) { fail error.other("{path} was moved or replaced") }
   for name in names { folder.remove(name) }
-  Shot { folder, lock }
+  OutputFolder { folder, lock }
 }
 
-pub fn Shot.save_frame(self, frame: Int, last_frame: Int, svg: Str) {
+pub fn OutputFolder.save_frame(self, frame: Int, last_frame: Int, svg: Str) {
   @folder.save(frame_name(frame, last_frame), svg)
 }
 
-pub fn Shot.copy_frame(self, from: Int, to: Int, last_frame: Int) {
+pub fn OutputFolder.copy_frame(self, from: Int, to: Int, last_frame: Int) {
   @folder.copy_file(frame_name(from, last_frame), frame_name(to, last_frame))
 }
 
-pub fn Shot.save_timeline(self, csv: Str) { @folder.save(timeline_name, csv) }
+pub fn OutputFolder.save_timeline(self, csv: Str) { @folder.save(timeline_name, csv) }
 
 expect frame_name(7, 9999) == "frame-0007.svg" and frame_name(7, 10_000) == "frame-00007.svg"
 
