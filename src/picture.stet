@@ -6,12 +6,13 @@ import ./camera { Camera, picture_height, picture_width }
 import ./canvas { Canvas, path_through }
 import ./cloth { gravity }
 import ./fabric
+import ./fastening { Fastening }
 import ./garden { Garden }
 import ./line { Line }
 import ./pattern { Patch, has_no_holes, is_woven }
 import ./scene { Scene, SheetPlan }
 import ./scenery { Scenery }
-import ./sheet { Fastening, peg_gaps }
+import ./sheet { peg_gaps }
 import ./space { Vector, vector }
 import ./timing { seconds_at }
 

@@ -1,42 +1,24 @@
 // A sheet: cloth that's held by its pegs and stopped by the ground. A peg's load is just the force
 // that it takes to hold the cloth back, so when one lets go the cloth passes its share on.
 import math { pi }
-import ./cloth { Cloth, Cut, Draft, Node }
+import ./cloth { Cloth, Cut, Draft }
+import ./fastening { Fastening, are_apart, hold, is_pegged }
+import ./ground { is_above_ground, is_not_buried, land }
 import ./line { Line }
 import ./peg { Peg }
 import ./space { Vector, vector }
+import ./tethers { Tethers }
 import ./timing { ticks_per_second, ticks_per_step }
 import ./wind { Wind }
 
 // A sheet takes up this share of its width on the line, which leaves it some slack to billow.
 pub const gather = 0.9
 
-const ground_friction = 0.6
-
-// A peg's reach to a node is this times their distance on the flat cloth.
-const greatest_stretch = 1.1
-
-// A tether that was paid out is taken in at this many meters a second, too slowly to jolt its peg.
-const take_in_speed = 0.4
-
 // Newly hung cloth has settled once a whole swing stays under this many meters a second. It's given
 // ten seconds at most.
 const settled_speed = 0.005
 const ticks_per_settling_round = ticks_per_second / 120
 const most_settling_rounds = 10 * ticks_per_second / ticks_per_settling_round
-
-// A peg, with the node that it grips and its place on the line.
-pub data Fastening { peg: Peg, node: Size, x: F64, load: F64 = 0.0 }
-
-// In a gale the links alone give too much, so each node is also tethered to its nearest peg. A
-// tether is as long as the peg's reach, unless it has been paid out further.
-type Tethers {
-  // The peg that each column is tethered to.
-  pegs: List<Int?>,
-  // Tethers are all taken in together, so a node's is paid out to its mark less `taken_in` meters.
-  marks: List<F64>,
-  taken_in: F64 = 0.0,
-}
 
 pub type Sheet {
   pub readonly line: Line,
@@ -53,137 +35,6 @@ pub type Sheet {
 spec fn grips_corners(fastenings: [Fastening], cut: Cut) -> Bool {
   (fastenings.size < 1 or fastenings[0].node == 0)
     and (fastenings.size < 2 or fastenings[fastenings.size - 1].node == cut.columns)
-}
-
-// Each peg grips a node of its own.
-spec fn are_apart(fastenings: [Fastening], node_count: Int) -> Bool {
-  every at, fastening in fastenings {
-    fastening.node < node_count
-      and every earlier in 0..at { fastenings[earlier].node < fastening.node }
-  }
-}
-
-// All the cloth is at a real place, on the ground or above it.
-spec fn is_above_ground(nodes: [Node]) -> Bool {
-  every node in nodes { node.position.is_finite() and node.position.y >= 0.0 }
-}
-
-// This is weaker, since it also holds of a height that isn't a number.
-spec fn is_not_buried(nodes: [Node]) -> Bool {
-  every node in nodes { not node.position.y < 0.0 }
-}
-
-// Wherever a peg holds, the cloth is exactly on the line.
-spec fn is_pegged(nodes: [Node], fastenings: [Fastening], line: Line) -> Bool {
-  every fastening in fastenings {
-    if fastening.peg.is_holding() {
-      fastening.node < nodes.size
-        and identical(nodes[fastening.node].position, line.point_at(fastening.x))
-    }
-  }
-}
-
-// Lifts the nodes that have sunk into the ground, which resists their sliding as hard as they
-// press.
-fn land(edit nodes: [Node]) {
-  claim is_not_buried(nodes)
-
-  for edit node in nodes {
-    if not node.position.y < 0.0 { continue }
-    slide = vector(node.position.x - node.previous.x, 0.0, node.position.z - node.previous.z)
-    grip = ground_friction * -node.position.y
-    node.position -= if slide.length() <= grip { slide } else { slide.scale(grip / slide.length()) }
-    node.position.y = 0.0
-  }
-}
-
-// Puts each pegged node back on the line, and adds how far it had strayed to its peg's total.
-fn hold(edit nodes: [Node], fastenings: [Fastening], line: Line, edit strayed: [Vector]) {
-  proved require are_apart(fastenings, nodes.size) and is_not_buried(nodes)
-
-  claim is_not_buried(nodes) and is_pegged(nodes, fastenings, line)
-
-  for at, fastening in fastenings {
-    if not fastening.peg.is_holding() { continue }
-    anchor = line.point_at(fastening.x)
-    strayed[at] += nodes[fastening.node].position - anchor
-    nodes[fastening.node].position = anchor
-  }
-}
-
-// For each column of nodes, the nearest peg that still holds. A column that's midway between two
-// has none, and is held by its neighbors, so that the two pegs share its load.
-fn nearest_pegs(cut: Cut, fastenings: [Fastening]) -> List<Int?> {
-  holding =
-    List.filled_by(fastenings.size, at => Int(at)).filter(at => fastenings[at].peg.is_holding())
-  List.filled_by(cut.columns + 1, column => {
-    passed = holding.partition_point(at => fastenings[at].node < column)
-    left = holding.get(passed - 1) else return holding.first()
-    right = holding.get(passed) else return left
-    (to_left, to_right) = (column - fastenings[left].node, fastenings[right].node - column)
-    if to_left < to_right { left } else if to_right < to_left { right } else { none }
-  })
-}
-
-fn Tethers.new(cut: Cut, fastenings: [Fastening]) -> Tethers {
-  Tethers { pegs: nearest_pegs(cut, fastenings), marks: List.filled(cut.node_count(), 0.0) }
-}
-
-inline fn reach_squared(cut: Cut, columns_away: Int, row: Int) -> F64 {
-  across = F64(columns_away) * cut.width / F64(cut.columns)
-  down = F64(row) * cut.height / F64(cut.rows)
-  greatest_stretch * greatest_stretch * (across * across + down * down)
-}
-
-// Moves the tethers of pegs that have let go to those that are left. Cloth skews as it streams, so
-// a node may be out of its new peg's reach. Its tether is then paid out, with room to swing, since
-// one that was too short or just taut would yank the cloth back in a single tick.
-fn Tethers.hand_over(edit self, cloth: Cloth, fastenings: [Fastening], line: Line) {
-  for column, peg_at in nearest_pegs(cloth.cut, fastenings) {
-    if peg_at == @pegs[column] { continue }
-    @pegs[column] = peg_at
-    at = peg_at else continue
-    columns_away = column - fastenings[at].node
-    for row in 0..=cloth.cut.rows {
-      span = cloth.position(column, row) - line.point_at(fastenings[at].x)
-      is_too_far = span.length_squared() > reach_squared(cloth.cut, columns_away, row)
-      paid_out = if is_too_far { greatest_stretch * span.length() } else { 0.0 }
-      @marks[cloth.cut.index(column, row)] = @taken_in + paid_out
-    }
-  }
-}
-
-// For one tick, draws back any node that's past the end of its tether, and adds the pull to that
-// peg's total.
-fn Tethers.pull(
-  edit self,
-  edit cloth: Cloth,
-  fastenings: [Fastening],
-  line: Line,
-  edit strayed: [Vector],
-) {
-  claim cloth.nodes.size == old cloth.nodes.size
-
-  cut = cloth.cut
-  for column, peg_at in @pegs {
-    at = peg_at else continue
-    anchor = line.point_at(fastenings[at].x)
-    columns_away = column - fastenings[at].node
-    for row in 0..=cut.rows {
-      edit node = cloth.nodes[cut.index(column, row)]
-      span = node.position - anchor
-      var length_squared = reach_squared(cut, columns_away, row)
-      if not span.length_squared() > length_squared { continue }
-      paid_out = @marks[cut.index(column, row)] - @taken_in
-      if paid_out > 0.0 { length_squared = max(length_squared, paid_out * paid_out) }
-      if not span.length_squared() > length_squared { continue }
-      excess = span.scale(1.0 - (length_squared / span.length_squared()).sqrt())
-      node.position -= excess
-      strayed[at] += excess
-    }
-  }
-
-  @taken_in += take_in_speed / F64(ticks_per_second)
 }
 
 // Moves the cloth on, and returns how far in all each peg had to pull the cloth back.

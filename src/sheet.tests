@@ -160,14 +160,6 @@ test "in any wind, the pegs that hold feel exactly the motion that they take fro
   expect cut.force_to_shift(sum_of_positions(free) - sum_of_positions(held) - pull).length() < 1e-6
 }
 
-test "the ground slows a sliding node by how hard it presses, and stops a slow one" {
-  (slide, left) = each((0.5, 0.44), (0.05, 0.0))
-  start = vector(0.0, 0.0, 0.0)
-  var nodes = [Node { position: vector(0.6 * slide, -0.1, 0.8 * slide), previous: start }]
-  land(edit nodes)
-  expect (nodes[0].position - vector(0.6 * left, 0.0, 0.8 * left)).length() < 1e-9
-}
-
 test "motion that isn't finite stops the run" {
   sim.allow_panics(1)
   sheet = hang([unbreakable, unbreakable])

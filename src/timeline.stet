@@ -1,6 +1,7 @@
 // The timeline of the pegs that failed. Sheets and pegs are numbered from 1, from the left.
+import ./fastening { Fastening }
 import ./peg { Peg }
-import ./sheet { Fastening, Sheet }
+import ./sheet { Sheet }
 import ./timing { FrameRate, frame_of_step, seconds_at }
 
 data Release { sheet_number: Int, peg_number: Int, peg: Peg }
