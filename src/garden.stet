@@ -1,9 +1,10 @@
 // The whole scene in motion: a line of sheets, and the wind.
 import ./cloth { Cut }
+import ./draping { gather, peg_gaps }
 import ./line { Line }
 import ./peg { OverloadSteps, Peg }
 import ./scene { Centimeters, PegPlan, Scene, SheetPlan }
-import ./sheet { Sheet, gather, peg_gaps }
+import ./sheet { Sheet }
 import ./space { meters }
 import ./timing { seconds_at }
 import ./wind { Wind }

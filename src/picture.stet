@@ -5,6 +5,7 @@ import math { pi }
 import ./camera { Camera, picture_height, picture_width }
 import ./canvas { Canvas, path_through }
 import ./cloth { gravity }
+import ./draping { peg_gaps }
 import ./fabric
 import ./fastening { Fastening }
 import ./garden { Garden }
@@ -12,7 +13,6 @@ import ./line { Line }
 import ./pattern { Patch, has_no_holes, is_woven }
 import ./scene { Scene, SheetPlan }
 import ./scenery { Scenery }
-import ./sheet { peg_gaps }
 import ./space { Vector, vector }
 import ./timing { seconds_at }
 

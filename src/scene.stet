@@ -3,9 +3,9 @@ import colors
 import error
 import json { Json }
 import ./camera { View }
+import ./draping { peg_gaps }
 import ./pattern { Stripe, Stripes, Weave }
 import ./peg { OverloadSteps, Strength }
-import ./sheet { peg_gaps }
 import ./timing { FrameRate, nearest_frame, nearest_step, step_of_frame }
 import ./wind { Forecast }
 

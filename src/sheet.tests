@@ -1,8 +1,10 @@
 import sim
 import tasks
+import ./cloth { Draft }
 import ./helpers { unbreakable }
 import ./peg { Strength }
 import ./scene { GramsPerSquareMeter }
+import ./space { Vector, vector }
 import ./timing { steps_per_second }
 import ./wind { Forecast, Speed }
 
