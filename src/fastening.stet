@@ -6,7 +6,14 @@ import ./peg { Peg }
 import ./space { Vector }
 
 // A peg, with the node that it grips and its place on the line.
-pub data Fastening { peg: Peg, node: Size, x: F64, load: F64 = 0.0 }
+pub data Fastening {
+  peg: Peg,
+  node: Size,
+  x: F64,
+  // The latest step's load, in newtons. At run time a peg remembers only its peak, so this is kept
+  // for the claim that the peg bore just this load, and for the tests that measure loads.
+  load: F64 = 0.0,
+}
 
 // Each peg grips a node of its own.
 pub spec fn are_apart(fastenings: [Fastening], node_count: Int) -> Bool {

@@ -28,7 +28,6 @@ pub fn run_ticks(
   claim is_above_ground(cloth.nodes) and is_pegged(cloth.nodes, fastenings, line)
 
   var strayed = List.filled(fastenings.size, vector(0.0, 0.0, 0.0))
-  tethers.hand_over(cloth, fastenings, line)
   for done in 0..ticks {
     invariant done == 0 or is_not_buried(cloth.nodes) and is_pegged(cloth.nodes, fastenings, line)
 

@@ -7,6 +7,7 @@ import ./ground { is_above_ground }
 import ./line { Line }
 import ./motion { run_ticks, settle }
 import ./peg { Peg }
+import ./space { Vector }
 import ./tethers { Tethers }
 import ./timing { ticks_per_step }
 import ./wind { Wind }
@@ -50,13 +51,18 @@ pub fn Sheet.hang(line: Line, left: F64, cut: Cut, pegs: [Peg]) -> Sheet {
   Sheet { line, cloth, fastenings, tethers }
 }
 
+// Moves the cloth through one step of the wind, and returns how far in all each peg pulled it back.
+fn Sheet.move(edit self, wind: Wind) -> List<Vector> {
+  drafts = @cloth.drafts(point => wind.at(point))
+  run_ticks(edit @cloth, edit @tethers, drafts, @fastenings, @line, ticks_per_step)
+}
+
 // A step of the lead-in. The cloth moves as it does in the shot, but no load counts.
 pub fn Sheet.billow(edit self, wind: Wind) {
   claim identical(@line, old @line) and identical(@cloth.cut, old @cloth.cut)
   claim identical(@fastenings, old @fastenings)
 
-  drafts = @cloth.drafts(point => wind.at(point))
-  _ = run_ticks(edit @cloth, edit @tethers, drafts, @fastenings, @line, ticks_per_step)
+  _ = @move(wind)
 }
 
 pub fn Sheet.step(edit self, wind: Wind) {
@@ -64,12 +70,14 @@ pub fn Sheet.step(edit self, wind: Wind) {
   claim @fastenings.size == old @fastenings.size
   claim every at, now in @fastenings { is_one_step_on((old @fastenings)[at], now) }
 
-  drafts = @cloth.drafts(point => wind.at(point))
-  strayed = run_ticks(edit @cloth, edit @tethers, drafts, @fastenings, @line, ticks_per_step)
+  pegs_before = @pegs_left()
+  strayed = @move(wind)
   for at, edit fastening in @fastenings {
     fastening.load = @cloth.cut.force_to_shift(strayed[at]).length() / F64(ticks_per_step)
     fastening.peg.bear(fastening.load)
   }
+
+  if @pegs_left() < pegs_before { @tethers.hand_over(@cloth, @fastenings, @line) }
 }
 
 // A peg stays in its place. If it was holding it has borne one more load, and if it had let go,

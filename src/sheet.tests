@@ -4,7 +4,7 @@ import ./cloth { Draft }
 import ./helpers { unbreakable }
 import ./peg { Strength }
 import ./scene { GramsPerSquareMeter }
-import ./space { Vector, vector }
+import ./space { vector }
 import ./timing { steps_per_second }
 import ./wind { Forecast, Speed }
 

@@ -81,12 +81,18 @@ pub fn Tethers.pull(
     for row in 0..=cut.rows {
       edit node = cloth.nodes[cut.index(column, row)]
       span = node.position - anchor
-      var length_squared = reach_squared(cut, columns_away, row)
-      if not span.length_squared() > length_squared { continue }
+      distance_squared = span.length_squared()
+
+      // No tether is shorter than its peg's reach, and most nodes are within that. Ruling them out
+      // first saves looking up their marks, in a loop that runs for every node at every tick.
+      var tether_squared = reach_squared(cut, columns_away, row)
+      if not distance_squared > tether_squared { continue }
+
+      // The node is out of reach, but its tether may have been paid out far enough.
       paid_out = @marks[cut.index(column, row)] - @taken_in
-      if paid_out > 0.0 { length_squared = max(length_squared, paid_out * paid_out) }
-      if not span.length_squared() > length_squared { continue }
-      excess = span.scale(1.0 - (length_squared / span.length_squared()).sqrt())
+      if paid_out > 0.0 { tether_squared = max(tether_squared, paid_out * paid_out) }
+      if not distance_squared > tether_squared { continue }
+      excess = span.scale(1.0 - (tether_squared / distance_squared).sqrt())
       node.position -= excess
       strayed[at] += excess
     }
