@@ -1,19 +1,9 @@
 // A loop plays the shot forward and then back. It turns at the shot's last frame.
 import ./garden { Garden, steps_add_up, steps_later }
+import ./refusal { Refusal }
 import ./scene { Scene }
 import ./sheet { Sheet }
 import ./timing { frame_of_step }
-
-// Why a shot can't be looped. Sheets and pegs are numbered from 1.
-pub type Refusal = one_frame | peg_lets_go(sheet_number: Int, peg_number: Int, frame: Int)
-
-pub fn Refusal.message(self) -> LogLine {
-  match self {
-    :one_frame => "--loop needs a shot of at least two frames"
-    :peg_lets_go(sheet, peg, frame) =>
-      "--loop needs every peg to hold, but peg {peg} of sheet {sheet} lets go by frame {frame}"
-  }
-}
 
 pub fn check_length(scene: Scene) {
   claim fails == (scene.last_frame() == 0)

@@ -3,11 +3,12 @@ import io
 import system
 import ./garden { Garden, is_at_step, steps_add_up, steps_later }
 import ./looping { are_pegged }
+import ./output { OutputFolder }
 import ./picture { Stage }
+import ./refusal { Refusal }
 import ./scene { Scene }
 import ./sheet { Sheet }
-import ./output as shot { OutputFolder }
-import ./takes { Take, TakeCount, is_better }
+import ./takes { TakeCount }
 import ./timeline
 import ./timing { step_of_frame }
 
@@ -37,31 +38,6 @@ fn read_scene(options: Options) -> Scene {
 
   written = scene.parse(io.read(options.scene.path()))
   Scene { ..written, seed: options.seed else written.seed }
-}
-
-// Prints a line for each take, and returns the best one's seed.
-fn pick_take(scene: Scene, count: TakeCount) -> Int {
-  // Each seed is tried, and none of them gives a better take than the one that's picked.
-  claim if succeeds { scene.seed <= result < scene.seed + count }
-  claim if succeeds {
-    every at in 0..count {
-      not is_better(takes.rehearse(scene, scene.seed + at), takes.rehearse(scene, result))
-    }
-  }
-
-  var tried = List<Take>()
-  for at in 0..count {
-    invariant every done, each in tried {
-      each == takes.rehearse(scene, scene.seed + done) and each.seed == scene.seed + done
-    }
-
-    tried.push(takes.rehearse(scene, scene.seed + at))
-    io.write_stdout(tried[at].line())
-  }
-
-  seed = takes.best(tried).seed
-  io.write_stdout("best take: seed {seed}\n")
-  seed
 }
 
 fn film(scene: Scene, edit garden: Garden, folder: OutputFolder, is_loop: Bool) {
@@ -170,7 +146,7 @@ fn animate(scene: Scene, options: Options) {
   // A loop is only saved or summed up if its pegs all hold, and till that's known the folder is
   // left alone.
   claim before film(_, _, _, is_loop) { is_loop == options.is_loop }
-  claim before shot.prepare(_, _) {
+  claim before output.prepare(_, _) {
     if options.is_loop { looping.run_pegged returned _ }
   }
 
@@ -186,7 +162,7 @@ fn animate(scene: Scene, options: Options) {
       looping.run_pegged(scene, edit trial)
     }
 
-    film(scene, edit garden, shot.prepare(folder.path(), options.scene.path()), options.is_loop)
+    film(scene, edit garden, output.prepare(folder.path(), options.scene.path()), options.is_loop)
   } else if options.is_loop {
     looping.run_pegged(scene, edit garden)
   } else {
@@ -197,41 +173,43 @@ fn animate(scene: Scene, options: Options) {
   if options.is_loop { io.write_stdout(looping.summary(scene.last_frame())) }
 }
 
-fn report(exit_code: u8, message: Str) -> u8 {
-  io.report(exit_code, "laundry: {system.unquoted_line(message)}")
-}
-
-fn report_bad_option(message: LogLine) -> u8 { cli.report(cli.invalid("laundry", message)) }
-
-fn main() -> u8 {
+fn run(written: Scene, options: Options) {
   // The folder isn't touched until the best take is known, and that's the one that's run.
-  claim never uses shot.prepare except [animate]
-  claim never uses Garden.new except [animate, pick_take]
+  claim never uses output.prepare except [animate]
+  claim never uses Garden.new except [animate, takes.pick_seed]
   claim animate.calls.size <= 1
   claim before animate(chosen, given) {
-    last read_scene returned written and match given.takes {
+    match given.takes {
       none => identical(chosen, written)
-      some(count) => last pick_take(from, tried) returned seed
+      some(count) => last takes.pick_seed(from, tried) returned seed
         and identical(from, written)
         and tried == count
         and identical(chosen, Scene { ..written, seed })
     }
   }
 
+  if options.is_loop { looping.check_length(written) }
+  seed = if options.takes is some(count) { takes.pick_seed(written, count) } else { written.seed }
+  animate(Scene { ..written, seed }, options)
+}
+
+fn report(exit_code: u8, message: Str) -> u8 {
+  io.report(exit_code, "laundry: {system.unquoted_line(message)}")
+}
+
+fn main() -> u8 {
+  // The scene that was read is run once, and nothing else makes a garden or touches the folder.
+  claim never uses output.prepare except [run]
+  claim never uses Garden.new except [run]
+  claim run.calls.size <= 1
+  claim before run(given, _) {
+    last read_scene returned written and identical(given, written)
+  }
+
   options = cli.read<Options>("laundry") catch e { return cli.report(e) }
-  var scene = read_scene(options) catch e { return report(2, "{e}") }
-  if options.is_loop {
-    looping.check_length(scene) catch e { return report_bad_option(e.message()) }
-  }
-
-  if options.takes is some(count) {
-    if takes.refusal(scene, count) is some(refusal) { return report_bad_option(refusal.message) }
-
-    scene.seed = pick_take(scene, count) catch e { return report(1, "{e}") }
-  }
-
-  animate(scene, options) catch e {
-    if e is looping.Refusal(refusal) { return report_bad_option(refusal.message()) }
+  scene = read_scene(options) catch e { return report(2, "{e}") }
+  run(scene, options) catch e {
+    if e is Refusal(refusal) { return cli.report(cli.invalid("laundry", refusal.message())) }
     return report(1, "{e}")
   }
 

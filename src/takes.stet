@@ -1,24 +1,21 @@
 // A take is the scene run with one seed, and judged by how well its pegs keep their cues.
+import io
 import ./garden { Garden }
 import ./peg { Peg }
+import ./refusal { Refusal }
 import ./scene { Scene }
 import ./timing { seconds_at }
 
 pub type TakeCount = Int where 1 <= it <= 100
 
-pub table Refusal | message: LogLine {
-  no_cue          | "--takes needs a scene that has a cue"
-  out_of_seeds    | "--takes would run past the largest seed"
-}
-
-pub fn refusal(scene: Scene, count: TakeCount) -> Refusal? {
-  if not scene.sheets.any(sheet => sheet.pegs.any(peg => peg is :cued(_))) { return :no_cue }
-  if scene.seed.checked_add(count - 1) is none { return :out_of_seeds }
-  none
+fn check_takes(scene: Scene, count: TakeCount) {
+  has_cue = scene.sheets.any(sheet_plan => sheet_plan.pegs.any(peg_plan => peg_plan is :cued(_)))
+  if not has_cue { fail Refusal.no_cue }
+  if scene.seed.checked_add(count - 1) is none { fail Refusal.out_of_seeds }
 }
 
 // `missed` counts the cued pegs that held, and `worst_delay` is in steps.
-pub data Take { seed: Int, missed: Int, worst_delay: Int }
+data Take { seed: Int, missed: Int, worst_delay: Int }
 
 spec fn is_verdict(verdict: Take, pegs: [Peg]) -> Bool {
   verdict.missed == pegs.count(peg => peg.cue is not none and peg.is_holding())
@@ -26,7 +23,7 @@ spec fn is_verdict(verdict: Take, pegs: [Peg]) -> Bool {
     and (verdict.worst_delay == 0 or any peg in pegs { peg.delay() == verdict.worst_delay })
 }
 
-pub spec fn is_better(one: Take, other: Take) -> Bool {
+spec fn is_better(one: Take, other: Take) -> Bool {
   if one.missed != other.missed { return one.missed < other.missed }
   if one.worst_delay != other.worst_delay { return one.worst_delay < other.worst_delay }
   one.seed < other.seed
@@ -42,7 +39,7 @@ fn judge(seed: Int, pegs: [Peg]) -> Take {
   }
 }
 
-pub fn rehearse(scene: Scene, seed: Int) -> Take {
+fn rehearse(scene: Scene, seed: Int) -> Take {
   claim result.seed == seed
   claim before Garden.new(made) { identical(made, Scene { ..scene, seed }) }
 
@@ -52,7 +49,7 @@ pub fn rehearse(scene: Scene, seed: Int) -> Take {
   judge(seed, pegs)
 }
 
-pub fn best(tried: [Take]) -> Take {
+fn best(tried: [Take]) -> Take {
   require tried.size >= 1
 
   claim tried.has(result) and every other in tried { not is_better(other, result) }
@@ -60,6 +57,32 @@ pub fn best(tried: [Take]) -> Take {
   tried.min_by(each => (each.missed, each.worst_delay, each.seed)) else panic("there's a take")
 }
 
-pub fn Take.line(self) -> Text {
+fn Take.line(self) -> Text {
   "seed {@seed}: {@missed} missed, worst delay {seconds_at(@worst_delay).to_fixed(3)} s\n"
+}
+
+// Prints a line for each take, and returns the best one's seed.
+pub fn pick_seed(scene: Scene, count: TakeCount) -> Int {
+  // Each seed is tried, and none of them gives a better take than the one that's picked.
+  claim if succeeds { scene.seed <= result < scene.seed + count }
+  claim if succeeds {
+    every at in 0..count {
+      not is_better(rehearse(scene, scene.seed + at), rehearse(scene, result))
+    }
+  }
+
+  check_takes(scene, count)
+  var tried = List<Take>()
+  for at in 0..count {
+    invariant every done, each in tried {
+      each == rehearse(scene, scene.seed + done) and each.seed == scene.seed + done
+    }
+
+    tried.push(rehearse(scene, scene.seed + at))
+    io.write_stdout(tried[at].line())
+  }
+
+  seed = best(tried).seed
+  io.write_stdout("best take: seed {seed}\n")
+  seed
 }
