@@ -40,12 +40,16 @@ fn read_scene(options: Options) -> Scene {
   Scene { ..written, seed: options.seed else written.seed }
 }
 
-fn film(scene: Scene, edit garden: Garden, folder: OutputFolder, is_loop: Bool) {
+// Draws the shot's frames, and saves them with its timeline. Any frames that the folder is to have
+// after those are a loop's way back.
+fn film(scene: Scene, edit garden: Garden, folder: OutputFolder) {
   proved require identical(garden.scene, scene) and garden.steps_taken == 0
 
-  // No peg lets go in a loop, so none is seen to take hold again.
-  proved require if is_loop { scene.last_frame() >= 1 }
-  proved require if is_loop { are_pegged(steps_later(garden, scene.last_step()).sheets) }
+  // There's no way back, or a whole one on which no peg is seen to take hold again.
+  proved require folder.last_frame == scene.last_frame()
+    or scene.last_frame() >= 1
+      and folder.last_frame == 2 * scene.last_frame() - 1
+      and are_pegged(steps_later(garden, scene.last_step()).sheets)
 
   claim identical(garden.scene, scene)
   claim if succeeds { garden.steps_taken == scene.last_step() }
@@ -59,7 +63,7 @@ fn film(scene: Scene, edit garden: Garden, folder: OutputFolder, is_loop: Bool) 
   }
 
   // Frames are saved in order, and each is drawn at its own step.
-  claim before OutputFolder.save_frame(_, number, _, svg) {
+  claim before OutputFolder.save_frame(_, number, svg) {
     number == OutputFolder.save_frame.calls.size
       and last Stage.frame(_, drawn) returned picture
       and picture == svg
@@ -67,26 +71,20 @@ fn film(scene: Scene, edit garden: Garden, folder: OutputFolder, is_loop: Bool) 
       and drawn.steps_taken == step_of_frame(number, scene.frames_per_second)
   }
 
-  // Only a loop has a way back. It follows the shot's last frame, and counts down from the one
-  // before that.
-  claim before OutputFolder.copy_frame(_, from, to, _) {
-    is_loop
+  // The way back follows the shot's last frame, and counts down from the one before that.
+  claim before OutputFolder.copy_frame(_, from, to) {
+    to <= folder.last_frame
       and OutputFolder.save_frame.calls.size == scene.last_frame() + 1
       and from == scene.last_frame() - 1 - OutputFolder.copy_frame.calls.size
       and to == scene.last_frame() + 1 + OutputFolder.copy_frame.calls.size
       and from == looping.twin(to, scene.last_frame())
   }
 
-  // Every frame's name is as long as the last one's.
-  spec last_named = if is_loop { 2 * scene.last_frame() - 1 } else { scene.last_frame() }
-  claim before OutputFolder.save_frame(_, _, last, _) { last == last_named }
-  claim before OutputFolder.copy_frame(_, _, _, last) { last == last_named }
-
   // The timeline is saved only once every frame has been.
   claim before OutputFolder.save_timeline(_, _) {
     OutputFolder.save_frame.calls.size == scene.last_frame() + 1
       and OutputFolder.save_frame never failed
-      and OutputFolder.copy_frame.calls.size == last_named - scene.last_frame()
+      and OutputFolder.copy_frame.calls.size == folder.last_frame - scene.last_frame()
       and OutputFolder.copy_frame never failed
   }
 
@@ -97,12 +95,6 @@ fn film(scene: Scene, edit garden: Garden, folder: OutputFolder, is_loop: Bool) 
 
   claim if succeeds { OutputFolder.save_timeline returned _ }
 
-  last_saved = if is_loop {
-    looping.frame_count(scene.last_frame()) - 1
-  } else {
-    scene.last_frame()
-  }
-
   stage = Stage(scene, garden.line)
   for frame in 0..=scene.last_frame() {
     invariant garden.steps_taken <= step_of_frame(frame, scene.frames_per_second)
@@ -111,12 +103,12 @@ fn film(scene: Scene, edit garden: Garden, folder: OutputFolder, is_loop: Bool) 
     spec steps = step_of_frame(frame, scene.frames_per_second) - garden.steps_taken
     proof steps_add_up(old garden, garden.steps_taken, steps)
     garden.advance_to_step(step_of_frame(frame, scene.frames_per_second))
-    folder.save_frame(frame, last_saved, stage.frame(garden))
+    folder.save_frame(frame, stage.frame(garden))
   }
 
   // A loop's way back is copied from the folder, so no frame is kept in memory or drawn twice.
-  for frame in scene.last_frame() + 1..=last_saved {
-    folder.copy_frame(looping.twin(frame, scene.last_frame()), frame, last_saved)
+  for frame in scene.last_frame() + 1..=folder.last_frame {
+    folder.copy_frame(looping.twin(frame, scene.last_frame()), frame)
   }
 
   folder.save_timeline(timeline.csv(garden.sheets, scene.frames_per_second))
@@ -145,8 +137,12 @@ fn animate(scene: Scene, options: Options) {
 
   // A loop is only saved or summed up if its pegs all hold, and till that's known the folder is
   // left alone.
-  claim before film(_, _, _, is_loop) { is_loop == options.is_loop }
-  claim before output.prepare(_, _) {
+  claim before film(_, _, folder) {
+    folder.last_frame
+      == if options.is_loop { 2 * scene.last_frame() - 1 } else { scene.last_frame() }
+  }
+
+  claim before output.prepare(_, _, _) {
     if options.is_loop { looping.run_pegged returned _ }
   }
 
@@ -162,7 +158,9 @@ fn animate(scene: Scene, options: Options) {
       looping.run_pegged(scene, edit trial)
     }
 
-    film(scene, edit garden, output.prepare(folder.path(), options.scene.path()), options.is_loop)
+    turn = scene.last_frame()
+    last_frame = if options.is_loop { looping.frame_count(turn) - 1 } else { turn }
+    film(scene, edit garden, output.prepare(folder.path(), options.scene.path(), last_frame))
   } else if options.is_loop {
     looping.run_pegged(scene, edit garden)
   } else {

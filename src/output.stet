@@ -18,13 +18,15 @@ fn leads_to(path: Path, folder: io.Folder) -> Bool {
   io.stat(path) is some(named) and folder.stat() is some(held) and named.is_same_file(held)
 }
 
-// A folder that's ready for a run. It's held open, so the run stays in it wherever its path comes
-// to lead. Any other run waits until this is dropped.
-pub type OutputFolder { folder: io.Folder, lock: io.Lock }
+// A folder that's ready for frames 0 to `last_frame`. It's held open, so the run stays in it
+// wherever its path comes to lead. Any other run waits until this is dropped.
+pub type OutputFolder { folder: io.Folder, lock: io.Lock, pub readonly last_frame: Int }
 
 // Removes an earlier run, whose last frames would otherwise be taken for the end of this one. The
 // timeline is removed first and saved last, so a folder that has one holds a whole run.
-pub fn prepare(path: Path, scene_file: Path) -> OutputFolder {
+pub fn prepare(path: Path, scene_file: Path, last_frame: Int) -> OutputFolder {
+  claim if succeeds { result.last_frame == last_frame }
+
   folder = io.Folder.open_or_create(path)
   lock = folder.lock()
   var names = folder.list_names().filter(name => is_frame_name(name))
@@ -38,15 +40,15 @@ pub fn prepare(path: Path, scene_file: Path) -> OutputFolder {
   // A folder that was moved aside while this run waited its turn isn't this run's to replace.
   if not leads_to(path, folder) { fail error.other("{path} was moved or replaced") }
   for name in names { folder.remove(name) }
-  OutputFolder { folder, lock }
+  OutputFolder { folder, lock, last_frame }
 }
 
-pub fn OutputFolder.save_frame(self, frame: Int, last_frame: Int, svg: Str) {
-  @folder.save(frame_name(frame, last_frame), svg)
+pub fn OutputFolder.save_frame(self, frame: Int, svg: Str) {
+  @folder.save(frame_name(frame, @last_frame), svg)
 }
 
-pub fn OutputFolder.copy_frame(self, from: Int, to: Int, last_frame: Int) {
-  @folder.copy_file(frame_name(from, last_frame), frame_name(to, last_frame))
+pub fn OutputFolder.copy_frame(self, from: Int, to: Int) {
+  @folder.copy_file(frame_name(from, @last_frame), frame_name(to, @last_frame))
 }
 
 pub fn OutputFolder.save_timeline(self, csv: Str) { @folder.save(timeline_name, csv) }
