@@ -18,21 +18,25 @@ fn leads_to(path: Path, folder: io.Folder) -> Bool {
   io.stat(path) is some(named) and folder.stat() is some(held) and named.is_same_file(held)
 }
 
+// Where a run is to be saved, and the scene's own file, which it mustn't replace.
+pub data Destination { path: Path, scene_file: Path }
+
 // A folder that's ready for frames 0 to `last_frame`. It's held open, so the run stays in it
 // wherever its path comes to lead. Any other run waits until this is dropped.
 pub type OutputFolder { folder: io.Folder, lock: io.Lock, pub readonly last_frame: Int }
 
 // Removes an earlier run, whose last frames would otherwise be taken for the end of this one. The
 // timeline is removed first and saved last, so a folder that has one holds a whole run.
-pub fn prepare(path: Path, scene_file: Path, last_frame: Int) -> OutputFolder {
+pub fn prepare(destination: Destination, last_frame: Int) -> OutputFolder {
   claim if succeeds { result.last_frame == last_frame }
 
+  path = destination.path
   folder = io.Folder.open_or_create(path)
   lock = folder.lock()
   var names = folder.list_names().filter(name => is_frame_name(name))
   if folder.exists(timeline_name) { names.insert(0, timeline_name) }
   for name in names {
-    if io.is_same_file("{path}/{name}", scene_file) {
+    if io.is_same_file("{path}/{name}", destination.scene_file) {
       fail error.other("the output would replace the scene, {name}")
     }
   }
