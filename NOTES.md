@@ -15,9 +15,9 @@
 6. The lead-in only moves the cloth. It opens no peg, counts as no load, and runs with no jump into
    a shot whose wind is the same whatever the lead-in. If it or the breeze is 0, the shot opens on
    the sheets just as they settled.
-7. A cued peg is an ordinary peg for the whole shot, of the least strength in thousandths of a newton
-   with which it doesn't let go before its cue's step. So writing the printed strengths and seed
-   into the scene gives the same frames and timeline, byte for byte.
+7. A cued peg is an ordinary peg for the whole shot, of the least strength in thousandths of a
+   newton with which it doesn't let go before its cue's step. So writing the printed strengths and
+   seed into the scene gives the same frames and timeline, byte for byte.
 8. No take that was tried is better than the one that's saved.
 9. Played round and round, a loop never jumps or pauses: each picture is the shot's next or previous
    frame, byte for byte. The way back adds nothing to any load.
@@ -27,28 +27,19 @@
 
 ## Other rules that a user would notice
 - Fabric doesn't rip. A sheet tears free of its pegs, and stays in one piece.
-- Cloth is stiff over a few centimeters, so a closely pegged sheet that reaches the ground can prop
-  itself against its pegs.
 - Cloth stays within 110% of its flat distance from the nearest peg that holds. If it's further than
   that when a peg lets go, it has another tenth to swing in, and is drawn in at 40 cm a second.
-- A sheet that swings or flies out onto the pegs that are left cracks like a whip when it comes
-  taut. That load is real, and counts.
-- Cloth collides only with the ground. It passes through itself, other sheets, the posts and the line.
-- The line sags by a twentieth of its height, or a tenth of its length if that's less. It doesn't sway.
+- The line sags by a twentieth of its height, or a tenth of its length if that's less. It doesn't
+  sway.
 - A sheet takes up 90% of its width on the line, with 30 cm between sheets. One that's longer than
   the line is high trails on the ground.
 - A lone peg holds the left corner, and its sheet hangs from it.
-- Before the lead-in, each sheet settles in still air until it's at rest, or for ten simulated
-  seconds.
-- A very short lead-in builds the breeze so fast that its jolt can last into the shot, and count.
+- A sheet settles until it's at rest, or for ten simulated seconds at most.
 - Pegs that are higher on the line's curve bear more. On a short line, a sheet's corner pegs can
   carry most of its weight.
-- A gust builds for the first quarter of its time, and dies away in the last. It takes the place of
-  the breeze, and gusts that overlap are averaged.
+- A gust takes the place of the breeze, and dies away in the last quarter of its time.
 - The wind is weaker near the ground, which drags on cloth that slides over it.
 - The running time is rounded to a whole frame, and both the start and the end get a frame.
-- The camera doesn't move, so a sheet can fly out of the picture.
-- Patches overlap by a pixel to hide their seams, so stripes that are about that thin look uneven.
 - A failed peg is drawn springing off the line, which has no effect on the cloth.
 - A peg that lets go at a frame's very step is drawn still in place in that frame. The timeline
   names that frame, and the peg is first seen off the line in the next.
@@ -62,8 +53,7 @@
   another take could be looped. A shot that has only frame 0 is refused before any take.
 - Frames' numbers have four digits, or as many as the folder's last frame needs, so a loop's names
   can be longer than its shot's.
-- A field that the scene doesn't have is an error. The ranges of sizes, weights and speeds are
-  those for which the mesh is tested.
+- A field that the scene doesn't have is an error.
 - A run removes `timeline.csv` and files named like `frame-0123.svg` from its folder, and no others.
   It refuses if the scene is one of them. The timeline is saved last, so an unfinished run has none.
 - Runs that save to the same folder take turns: one waits for the other, and then replaces it. If
